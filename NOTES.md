@@ -1,0 +1,25 @@
+# Notes
+
+## Open questions
+- **Who makes the teams?** The spec doesn't say. If anyone could, a spare team would mean spare
+  tunnel tests, so an organizer makes them and seats the interns.
+- **Whose night, and whose Friday?** All times are UTC. A center far from Greenwich will want its own
+  time zone.
+- **What are tests bought with?** Credits, of which every team gets the same number each week.
+- **What can a tunnel tell that the free analysis can't?** Each week's wings are built from a batch of
+  materials that differs from the handbook. The analysis uses the handbook. The tunnel and the flight
+  use the batch.
+
+## Rules that must always hold
+1. **Same air.** Every entry meets the same rising air and wind, and it's within the outline that was
+   announced.
+2. **No peeking.** Nobody learns the exact weather until entries have closed, or a test's result
+   before the next morning.
+3. **Exact charges.** A test costs its price, once. A test that's refused costs nothing, and no team
+   spends more than its credits.
+4. **Private work.** Only my team sees our test results, wings and flight logs.
+5. **Named faults.** If my wing stalls or is overloaded, the log names the responsible part of its span.
+6. **One flight.** The wing that we had entered at the deadline flies once, and its result never changes.
+7. **An honest log.** The causes in my log add up to my time.
+
+## Other rules
