@@ -1,0 +1,38 @@
+// The stored data, and the rules that every change to it has to pass.
+import unicode
+import server/saved_state { Tx }
+import server/store
+import ./names { Name }
+
+// The role of those who make teams and seat the interns.
+pub const organizer_role = 1
+
+pub data Team { name: Name }
+pub data TeamIndexes { name: store.Index<Text> }
+
+pub TeamIndexes is store.Indexes<Text, Team> {
+  fn add_keys(edit self, _id: Text, team: Team) { @name.add_unique(unicode.name_key(team.name)) }
+}
+
+pub type State { pub teams: store.Table<Text, Team, store.InMemory, TeamIndexes> = store.Table() }
+pub State is store.Tables
+
+pub const database = saved_state.Database<State>.new()
+
+// Deletes a removed member's rows. The library calls it as that member.
+pub fn State.remove_member(edit self, edit _tx: Tx, _member_id: Str) {
+  State { teams: _ } = self  // A new table won't compile until it's listed here.
+}
+
+pub State is saved_state.Stored {
+  keeps_members = true
+
+  // This runs after every change, whichever route or job made it. If a rule is broken, nothing is
+  // saved.
+  fn rules(before: State, after: State, edit tx: Tx) {
+    State { teams } = after  // A new table won't compile until it's listed here.
+
+    by_organizer = teams.all_changes(before.teams, (_, _, _) => tx.role >= organizer_role)
+    tx.guard_rule("only an organizer changes the teams", by_organizer)
+  }
+}
