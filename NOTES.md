@@ -23,3 +23,5 @@
 7. **An honest log.** The causes in my log add up to my time.
 
 ## Other rules
+- An intern is on one team at most, and seating them on another moves them. The team keeps its work.
+- Team names are unique, ignoring case. There are at most 500 teams, and a team is never removed.

@@ -7,10 +7,15 @@ import server/auth
 import server/config
 import server/http
 import server/members
+import server/private_rows
 import server/saved_state
+import ./access
 import ./accounts
 import ./state { database, organizer_role }
 import ./teams
+
+// A team's rows can only be read for someone who's on that team now.
+claim never uses private_rows.read_as except [access.reader_for, access.writer_for]
 
 fn add_routes(edit router: http.Router<Text>) {
   accounts.add_routes(edit router)

@@ -24,6 +24,14 @@ fn add_team(organizer: TestClient, name: Str) -> Reply {
   organizer.post("/teams", json.object().put("name", name).finish())
 }
 
+// Signs up an intern, and puts them on a new team with the same name.
+fn new_team(name: Str) -> TestClient {
+  (olga, intern) = (log_in("olga"), sign_up(name))
+  team = add_team(olga, name).text_at("id")
+  expect olga.put("/teams/{team}/members/{name}", "").status() == 204
+  intern
+}
+
 test "only an organizer makes teams, and no two have the same name" {
   with_server(() => {
     olga = log_in("olga")
@@ -34,6 +42,26 @@ test "only an organizer makes teams, and no two have the same name" {
     kill()
     start([])
     expect add_team(olga, "KITES ").status() == 409
+  })
+}
+
+test "an organizer seats, moves and removes an intern" {
+  with_server(() => {
+    (olga, ann, bo) = (log_in("olga"), new_team("ann"), sign_up("bo"))
+    (anns, owls) = (ann.get("/team").text_at("id"), add_team(olga, "Owls").text_at("id"))
+    expect bo.get("/team").status() == 403
+    expect bo.put("/teams/{anns}/members/bo", "").status() == 403
+    expect olga.put("/teams/{anns}/members/nobody", "").status() == 404
+    expect olga.put("/teams/nowhere/members/bo", "").status() == 404
+
+    expect olga.put("/teams/{anns}/members/bo", "").status() == 204
+    expect bo.get("/team").json_at("members") == `["ann","bo"]`
+    expect olga.put("/teams/{owls}/members/bo", "").status() == 204
+    expect olga.get("/teams").json_at("teams.0.members") == `["ann"]`
+
+    expect olga.delete("/teams/{anns}/members/bo").status() == 404
+    expect olga.delete("/teams/{owls}/members/bo").status() == 204
+    expect bo.get("/team").status() == 403
   })
 }
 
@@ -48,9 +76,15 @@ test "an old session needs the password to delete the account" {
 
 // Creates one team. The tests that use this find each route by themselves.
 fn set_up_customer(name: Str) -> Customer {
-  olga = log_in("olga")
-  _ = add_team(olga, name)
-  Customer { people: [sign_up(name)], staff: [olga], staff_only: ["POST /teams"] }
+  (olga, intern, spare) = (log_in("olga"), new_team(name), sign_up("{name}2"))
+  seat = "/teams/{intern.get("/team").text_at("id")}/members/{name}2"
+  _ = olga.put(seat, "")
+  Customer {
+    people: [intern],
+    staff: [olga],
+    staff_only: ["/teams/*"],
+    leavers: [(spare, olga.new_request("DELETE", seat, ""))],
+  }
 }
 
 test "each route keeps teams apart" {

@@ -14,14 +14,32 @@ pub TeamIndexes is store.Indexes<Text, Team> {
   fn add_keys(edit self, _id: Text, team: Team) { @name.add_unique(unicode.name_key(team.name)) }
 }
 
-pub type State { pub teams: store.Table<Text, Team, store.InMemory, TeamIndexes> = store.Table() }
+pub data SeatIndexes { team: store.Index<Text> }
+
+pub SeatIndexes is store.Indexes<Text, Text> {
+  fn add_keys(edit self, _member: Text, team: Text) { @team.add(team) }
+}
+
+pub type State {
+  pub teams: store.Table<Text, Team, store.InMemory, TeamIndexes> = store.Table(),
+
+  // Each member's team.
+  pub seats: store.Table<Text, Text, store.InMemory, SeatIndexes> = store.Table(),
+}
+
 pub State is store.Tables
 
 pub const database = saved_state.Database<State>.new()
 
-// Deletes a removed member's rows. The library calls it as that member.
-pub fn State.remove_member(edit self, edit _tx: Tx, _member_id: Str) {
-  State { teams: _ } = self  // A new table won't compile until it's listed here.
+pub fn State.team_name(self, id: Str) -> Text {
+  (@teams.get(id) else panic("a team is never removed")).name
+}
+
+// Deletes a removed member's rows. The library calls it as that member. Their work is the team's,
+// and stays.
+pub fn State.remove_member(edit self, edit tx: Tx, _member_id: Str) {
+  State { teams: _, seats: _ } = self  // A new table won't compile until it's listed here.
+  @seats.remove(tx.user_id)
 }
 
 pub State is saved_state.Stored {
@@ -30,9 +48,15 @@ pub State is saved_state.Stored {
   // This runs after every change, whichever route or job made it. If a rule is broken, nothing is
   // saved.
   fn rules(before: State, after: State, edit tx: Tx) {
-    State { teams } = after  // A new table won't compile until it's listed here.
+    State { teams, seats } = after  // A new table won't compile until it's listed here.
 
     by_organizer = teams.all_changes(before.teams, (_, _, _) => tx.role >= organizer_role)
     tx.guard_rule("only an organizer changes the teams", by_organizer)
+
+    seated_by_organizer = seats.all_changes(before.seats, (member, _, team) => {
+      tx.role >= organizer_role or (member == tx.user_id and team is none)
+    })
+
+    tx.guard_rule("only an organizer puts someone on a team", seated_by_organizer)
   }
 }

@@ -1,0 +1,29 @@
+// Who may see what. Handlers look inside a team's rows only through these functions.
+import error
+import server/http
+import server/private_rows { Reader }
+import server/saved_state { Tx }
+import ./state { State }
+
+// An intern, acting for the team that they're on now.
+pub check Teammate { reader: Reader }
+
+pub fn reader_for(state: State, caller: http.SignedIn<Text>) -> Teammate {
+  claim if succeeds { state.seats.row(caller.id) == some(result.reader.owner) }
+
+  Teammate { reader: private_rows.read_as(team_of(state, caller.id)) }
+}
+
+// Use this inside a change, so that a proof of the rules knows who it's for.
+pub fn writer_for(state: State, tx: Tx) -> Teammate {
+  claim if succeeds { state.seats.row(tx.user_id) == some(result.reader.owner) }
+
+  Teammate { reader: private_rows.read_as(team_of(state, tx.user_id)) }
+}
+
+fn team_of(state: State, member: Str) -> Text {
+  state.seats.get(member)
+    else fail error.forbidden("ask an organizer to put you on a team", code: "no_team")
+}
+
+pub fn Teammate.team(self) -> Str { @reader.owner }
