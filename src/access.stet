@@ -1,9 +1,10 @@
 // Who may see what. Handlers look inside a team's rows only through these functions.
 import error
 import server/http
-import server/private_rows { Reader }
+import server/private_rows { Private, Reader }
 import server/saved_state { Tx }
 import ./state { State }
+import ./wing { Wing }
 
 // An intern, acting for the team that they're on now.
 pub check Teammate { reader: Reader }
@@ -27,3 +28,15 @@ fn team_of(state: State, member: Str) -> Text {
 }
 
 pub fn Teammate.team(self) -> Str { @reader.owner }
+
+// Reads a row that was found under this team's key.
+pub fn Teammate.open<T: Copy>(self, stored: Private<T>) -> T {
+  claim stored.owner == @reader.owner
+
+  stored.read(@reader) else panic("a row belongs to the team in its key")
+}
+
+// Another team's wing gets 404, as if it didn't exist.
+pub fn Teammate.wing(self, state: State, id: Str) -> Wing {
+  @open(error.found(state.wings.get((@team(), id))))
+}

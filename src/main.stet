@@ -13,6 +13,7 @@ import ./access
 import ./accounts
 import ./state { database, organizer_role }
 import ./teams
+import ./wings
 
 // A team's rows can only be read for someone who's on that team now.
 claim never uses private_rows.read_as except [access.reader_for, access.writer_for]
@@ -20,6 +21,7 @@ claim never uses private_rows.read_as except [access.reader_for, access.writer_f
 fn add_routes(edit router: http.Router<Text>) {
   accounts.add_routes(edit router)
   teams.add_routes(edit router)
+  wings.add_routes(edit router)
   router.health("/healthz", () => true)
 }
 

@@ -4,6 +4,8 @@ import json
 import server/access_test { Customer }
 import server/request_search
 import server/scenarios { Reply, TestClient, anonymous, as_user, day, kill, start, wait }
+import ./samples { trainer }
+import ./wing { Wing }
 
 with scenarios
 
@@ -30,6 +32,11 @@ fn new_team(name: Str) -> TestClient {
   team = add_team(olga, name).text_at("id")
   expect olga.put("/teams/{team}/members/{name}", "").status() == 204
   intern
+}
+
+// Returns the wing's id.
+fn save_wing(intern: TestClient, design: Wing) -> Text {
+  intern.post("/wings", json.encode(design)).text_at("id")
 }
 
 test "only an organizer makes teams, and no two have the same name" {
@@ -65,6 +72,22 @@ test "an organizer seats, moves and removes an intern" {
   })
 }
 
+test "a team's wings are saved for that team alone" {
+  with_server(() => {
+    (ann, bo) = (new_team("ann"), new_team("bo"))
+    id = save_wing(ann, trainer())
+    expect ann.post("/wings", `{"name":"Nothing","stations":[]}`).status() == 400
+
+    kill()
+    start([])
+    expect ann.get("/wings/{id}").json_at("stations") == json.encode(trainer().stations)
+    expect bo.get("/wings").int_at("wings.size") == 0
+    expect bo.get("/wings/{id}").status() == 404 and bo.delete("/wings/{id}").status() == 404
+    expect ann.delete("/wings/{id}").status() == 204
+    expect ann.get("/wings").int_at("wings.size") == 0
+  })
+}
+
 test "an old session needs the password to delete the account" {
   with_server(() => {
     ann = sign_up("ann")
@@ -79,6 +102,7 @@ fn set_up_customer(name: Str) -> Customer {
   (olga, intern, spare) = (log_in("olga"), new_team(name), sign_up("{name}2"))
   seat = "/teams/{intern.get("/team").text_at("id")}/members/{name}2"
   _ = olga.put(seat, "")
+  _ = save_wing(intern, trainer("{name}'s wing"))
   Customer {
     people: [intern],
     staff: [olga],

@@ -1,8 +1,10 @@
 // The stored data, and the rules that every change to it has to pass.
 import unicode
+import server/private_rows { Private }
 import server/saved_state { Tx }
 import server/store
 import ./names { Name }
+import ./wing { Wing }
 
 // The role of those who make teams and seat the interns.
 pub const organizer_role = 1
@@ -25,6 +27,9 @@ pub type State {
 
   // Each member's team.
   pub seats: store.Table<Text, Text, store.InMemory, SeatIndexes> = store.Table(),
+
+  // By team and id. A `Private` row's owner is its team, and only access.stet can look inside it.
+  pub wings: store.Table<(Text, Text), Private<Wing>> = store.Table(),
 }
 
 pub State is store.Tables
@@ -38,7 +43,8 @@ pub fn State.team_name(self, id: Str) -> Text {
 // Deletes a removed member's rows. The library calls it as that member. Their work is the team's,
 // and stays.
 pub fn State.remove_member(edit self, edit tx: Tx, _member_id: Str) {
-  State { teams: _, seats: _ } = self  // A new table won't compile until it's listed here.
+  // A new table won't compile until it's listed here.
+  State { teams: _, seats: _, wings: _ } = self
   @seats.remove(tx.user_id)
 }
 
@@ -48,7 +54,7 @@ pub State is saved_state.Stored {
   // This runs after every change, whichever route or job made it. If a rule is broken, nothing is
   // saved.
   fn rules(before: State, after: State, edit tx: Tx) {
-    State { teams, seats } = after  // A new table won't compile until it's listed here.
+    State { teams, seats, wings } = after  // A new table won't compile until it's listed here.
 
     by_organizer = teams.all_changes(before.teams, (_, _, _) => tx.role >= organizer_role)
     tx.guard_rule("only an organizer changes the teams", by_organizer)
@@ -58,5 +64,20 @@ pub State is saved_state.Stored {
     })
 
     tx.guard_rule("only an organizer puts someone on a team", seated_by_organizer)
+
+    own_wings = wings.all_changes(before.wings, ((team, _), _, wing) => {
+      before.is_change_by(team, tx) and belongs_to(wing, team)
+    })
+
+    tx.guard_rule("only a team changes its wings", own_wings)
   }
+}
+
+fn State.is_change_by(self, team: Str, tx: Tx) -> Bool {
+  @seats.get(tx.user_id) is some(seat) and seat == team
+}
+
+// A row's owner decides who can read it, so it has to be the team in its key.
+fn belongs_to<T>(row: Private<T>?, team: Str) -> Bool {
+  if row is some(stored) { stored.owner == team } else { true }
 }

@@ -1,12 +1,15 @@
 // These tests break each rule in `State.rules` on purpose. The routes never do, so nothing else
 // would notice if a rule were weakened or removed.
 
+import ./samples { trainer }
+
 // Returns whether the rules let `user_id` make this edit. Olga is the organizer, Ann is on the
 // team "kites", and Bo is on "owls".
 fn is_allowed(user_id: Str, make_edit: fn(edit State)) -> Bool {
   var before = State {}
   before.seats.put("ann", "kites")
   before.seats.put("bo", "owls")
+  before.wings.put(("kites", "1"), Private("kites", trainer()))
   role = if user_id == "olga" { organizer_role } else { 0 }
   var after = copy before, tx = saved_state.fake_tx(user_id, Moment.epoch(), role)
   make_edit(edit after)
@@ -24,4 +27,10 @@ test "only an organizer puts someone on a team" {
   expect is_allowed("bo", state => state.seats.remove("bo"))
   expect not is_allowed("bo", state => state.seats.put("bo", "kites"))
   expect not is_allowed("bo", state => state.seats.remove("ann"))
+}
+
+test "only a team changes its wings" {
+  expect is_allowed("ann", state => state.wings.remove(("kites", "1")))
+  expect not is_allowed(each("bo", "olga", ""), state => state.wings.remove(("kites", "1")))
+  expect not is_allowed("ann", state => state.wings.put(("kites", "2"), Private("owls", trainer())))
 }

@@ -1,0 +1,26 @@
+// A wing's shape. Both halves are alike, so the stations describe one, from the root to the tip.
+// Width and twist change in a straight line from each station to the next.
+import json { Json }
+import ./names { Name }
+
+pub type Meters = Decimal(2)
+pub type Degrees = Decimal(2)
+
+pub type Distance = Meters where 0 <= it <= 15
+pub type Width = Meters where 0.15 <= it <= 2.5
+pub type Twist = Degrees where -6 <= it <= 6  // Positive is nose up.
+
+pub data Station is Json { at_m: Distance, width_m: Width, twist_deg: Twist }
+
+pub type Stations = List<Station>
+  where 2 <= it.size <= 12 and is_laid_out(it),
+    "must be 2 to 12 stations, at least 0.5 m apart, from the root at 0 to a tip at 3 m or more"
+
+fn is_laid_out(stations: [Station]) -> Bool {
+  stations.first()?.at_m == some(0)
+    and stations.last() is some(tip)
+    and tip.at_m >= 3
+    and every i in 1..stations.size { stations[i].at_m - stations[i - 1].at_m >= 0.5 }
+}
+
+pub data Wing is Json { name: Name, stations: Stations }
