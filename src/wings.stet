@@ -5,8 +5,9 @@ import server/http { Created, Request, Response, SignedIn }
 import server/private_rows { Private }
 import server/verbs { Verbs }
 import ./access
+import ./names { Name }
 import ./state { database }
-import ./wing { Station, Wing }
+import ./wing { Station, Stations, Wing }
 
 pub fn add_routes(edit router: http.Router<Text>) {
   router.read("GET /wings", list)
@@ -17,6 +18,7 @@ pub fn add_routes(edit router: http.Router<Text>) {
 
 const max_wings = 1000
 
+data NewWing is Json { name: Name, stations: Stations }
 data WingResponse is Json { id: Text, name: Text, stations: List<Station> }
 data WingsResponse is Json { wings: List<WingResponse> }
 
@@ -36,7 +38,8 @@ fn show(caller: SignedIn<Text>, request: Request, id: Str) -> WingResponse {
   database.read(request, state => describe(id, access.reader_for(state, caller).wing(state, id)))
 }
 
-fn create(caller: SignedIn<Text>, request: Request, wing: Wing) -> Response {
+fn create(caller: SignedIn<Text>, request: Request, new: NewWing) -> Response {
+  wing = Wing { name: new.name, stations: new.stations }
   database.write(request, caller, (state, tx) => {
     teammate = access.writer_for(state, tx)
     if state.wings.count_under(teammate.team()) >= max_wings {
