@@ -13,3 +13,24 @@ pub fn wing_of(stations: [(Distance, Width, Twist)], name: Str = "Sample") -> Wi
 pub fn trainer(name: Str = "Trainer") -> Wing {
   wing_of([(0, 1.2, 0), (4, 0.95, 0), (7.5, 0.55, -1.5)], name)
 }
+
+// What a test can generate to get any wing at all, since few random lists of stations are in order.
+pub data Sketch { root: Section, middle: List<(Distance, Section)>, tip: (TipDistance, Section) }
+pub data Section { width: Width, twist: Twist }
+pub type TipDistance = Meters where 3 <= it <= 15
+
+pub fn Sketch.wing(self) -> Wing {
+  (tip_at, tip) = @tip
+  var stations: List<(Distance, Width, Twist)> = [(0, @root.width, @root.twist)]
+  for (at, section) in @middle.sorted_by(((at, _)) => at.units) {
+    fits = stations[stations.size - 1].0 + 0.5 <= at <= tip_at - 0.5
+    if fits and stations.size < 11 { stations.push((at, section.width, section.twist)) }
+  }
+
+  stations.push((tip_at, tip.width, tip.twist))
+  wing_of(stations)
+}
+
+pub fn is_near(actual: F64, expected: F64, tolerance: F64) -> Bool {
+  (actual - expected).abs() <= tolerance
+}

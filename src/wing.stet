@@ -24,3 +24,32 @@ fn is_laid_out(stations: [Station]) -> Bool {
 }
 
 pub data Wing is Json { name: Name, stations: Stations }
+
+// The rest is for the physics, which works in floats, meters and radians.
+
+pub fn Wing.half_span(self) -> F64 { F64(@stations[@stations.size - 1].at_m) }
+
+// The area of both halves.
+pub fn Wing.area(self) -> F64 {
+  var total = 0.0
+  for i in 1..@stations.size {
+    (inner, outer) = (@stations[i - 1], @stations[i])
+    total += F64(inner.width_m + outer.width_m) * F64(outer.at_m - inner.at_m)
+  }
+
+  total
+}
+
+pub fn Wing.width_at(self, at: F64) -> F64 { @blend(at, station => F64(station.width_m)) }
+
+pub fn Wing.twist_at(self, at: F64) -> F64 {
+  @blend(at, station => F64(station.twist_deg)).to_radians()
+}
+
+fn Wing.blend(self, at: F64, value: fn(Station) -> F64) -> F64 {
+  next = @stations[1..].find_where(station => at <= F64(station.at_m))
+    else panic("the place is on the wing")
+  (inner, outer) = (@stations[next], @stations[next + 1])
+  along = (at - F64(inner.at_m)) / F64(outer.at_m - inner.at_m)
+  value(inner) + along * (value(outer) - value(inner))
+}
