@@ -25,6 +25,45 @@ fn is_laid_out(stations: [Station]) -> Bool {
 
 pub data Wing is Json { name: Name, stations: Stations }
 
+// The part of the span between two neighboring stations, which are numbered from 1 at the root.
+pub data Part is Json {
+  from_station: Int,
+  to_station: Int,
+  from_m: Meters,
+  to_m: Meters,
+  worst_at_m: Meters,
+}
+
+// A place at a station is in the part that's outboard of it, unless it's the tip.
+pub fn Wing.part_at(self, at: Meters) -> Part {
+  require 0 <= at <= @stations[@stations.size - 1].at_m
+  claim result.worst_at_m == at and result.from_m <= at <= result.to_m
+  claim 1 <= result.from_station < @stations.size and result.to_station == result.from_station + 1
+  claim result.from_m == @stations[result.from_station - 1].at_m
+  claim result.to_m == @stations[result.to_station - 1].at_m
+
+  outer = @stations.find_where(station => station.at_m > at) else @stations.size - 1
+  Part {
+    from_station: outer,
+    to_station: outer + 1,
+    from_m: @stations[outer - 1].at_m,
+    to_m: @stations[outer].at_m,
+    worst_at_m: at,
+  }
+}
+
+// Each station but the tip, and a place every 10 cm from there to the next.
+pub fn Wing.places_along(self) -> List<Meters> {
+  var places = List<Meters>()
+  for i in 1..@stations.size {
+    for at in @stations[i - 1].at_m.units..@stations[i].at_m.units by 10 {
+      places.push(Meters.units(at))
+    }
+  }
+
+  places
+}
+
 // The rest is for the physics, which works in floats, meters and radians.
 
 pub fn Wing.half_span(self) -> F64 { F64(@stations[@stations.size - 1].at_m) }

@@ -25,3 +25,9 @@ test "the shape between stations is a straight line" {
   expect is_near(shape.width_at(0.0), 1.2, 1e-9) and is_near(shape.width_at(6.0), 0.7, 1e-9)
   expect is_near(shape.twist_at(8.0).to_degrees(), -3.0, 1e-9)
 }
+
+test "a part is named by the stations on either side" {
+  shape = wing_of([(0, 1.2, 0), (4, 1, 0), (8, 0.4, -3)])
+  expect shape.part_at(each(0, 3.99)) is Part { from_station: 1, to_station: 2, .. }
+  expect shape.part_at(each(4, 8)) is Part { from_station: 2, to_station: 3, .. }
+}

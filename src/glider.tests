@@ -1,0 +1,85 @@
+import ./materials { handbook }
+import ./samples { Sketch, is_near, trainer, wing_of }
+
+test "a plank weighs what its materials do" {
+  expect is_near(Glider(wing_of([(0, 1, 0), (5, 1, 0)]), handbook).wing_mass, 100.0, 1e-6)
+}
+
+test "the trainer glides like a club sailplane" {
+  glider = Glider(trainer(), handbook)
+  expect 33.0 < 26.0 / glider.sink(26.0) < 42.0
+  expect 17.0 < glider.speed_at(glider.stall().most) < 19.0
+  expect 4.0 < glider.strength(40.0).most < 7.0
+}
+
+test "a plank stalls at the root, and a pointed wing near the tip unless it's washed out" {
+  expect Glider(wing_of([(0, 1, 0), (4, 1, 0), (8, 1, 0)]), handbook).stall().part.from_m == 0
+  pointed = Glider(wing_of([(0, 1.4, 0), (4, 0.8, 0), (8, 0.2, 0)]), handbook).stall()
+  washed_out = Glider(wing_of([(0, 1.4, 0), (4, 0.8, -1), (8, 0.2, -5)]), handbook).stall()
+  expect pointed.part.worst_at_m > 6
+  expect washed_out.most > pointed.most and washed_out.part.worst_at_m < pointed.part.worst_at_m
+}
+
+test "a part that's twisted up is the one that stalls" {
+  bump = each(1..5)
+  shape = wing_of(List.filled_by(6, i => (Meters.units(200 * i), 1, if i == bump { 5 } else { 0 })))
+  expect is_near(F64(Glider(shape, handbook).stall().part.worst_at_m), 2.0 * F64(bump), 0.2)
+}
+
+test "a waist is where the spar gives, wherever it falls between strips" {
+  waist = Meters.units(each(101, 333, 507))
+  shape =
+    wing_of([(0, 1.3, 0), (waist - 0.5, 1.2, 0), (waist, 0.3, 0), (waist + 0.5, 1, 0), (9, 0.6, 0)])
+  expect Glider(shape, handbook).strength(35.0).part.worst_at_m == waist
+}
+
+test "a plank's root carries the moment that a hand calculation gives" {
+  // Each half lifts 165 kg at about 46% of its 5 m, and its own 50 kg hangs at 50%.
+  limit = Glider(wing_of([(0, 1, 0), (5, 1, 0)]), handbook).strength(30.0)
+  expect limit.part.worst_at_m == 0
+  expect is_near(limit.most, 9000.0 / (9.81 * (165.0 * 2.32 - 50.0 * 2.5)), 0.05)
+}
+
+test "washout alone can break a slender tip at speed" {
+  glider = Glider(wing_of([(0, 1.5, 6), (5, 0.3, 0), (12, 0.3, -6)]), handbook)
+  expect glider.strength(50.0).most == 0.0 and glider.strength(50.0).part.from_m == 5
+}
+
+test "at the stall, the named part is at its limit and none is past it" (
+  sketch: Sketch,
+  batch: Materials,
+) {
+  glider = Glider(sketch.wing(), batch)
+  stall = glider.stall()
+  for strip in glider.line.strips {
+    expect strip.lift(stall.most) <= batch.max_lift(strip.width) + 1e-9
+  }
+
+  expect glider.line.strips.any(strip => {
+    is_near(strip.at, F64(stall.part.worst_at_m), 0.0051)
+      and is_near(strip.lift(stall.most), batch.max_lift(strip.width), 1e-9)
+  })
+}
+
+test "at the breaking load, the named part is the most strained" (
+  sketch: Sketch,
+  batch: Materials,
+) {
+  (glider, speed) = (Glider(sketch.wing(), batch), each(25.0, 50.0))
+  limit = glider.strength(speed)
+  strains = glider.shape.places_along().map(at => (at, strain(glider, F64(at), speed, limit.most)))
+  (_, named) =
+    strains.first_where(((at, _)) => at == limit.part.worst_at_m) else panic("it's there")
+  expect strains.all(((_, other)) => other <= named + 1e-6)
+  expect is_near(named, 1.0, 1e-6) or (limit.most == 0.0 and named >= 1.0)
+}
+
+// The share of the spar's strength that's in use, from the whole load at once.
+fn strain(glider: Glider, at: F64, speed: F64, load: F64) -> F64 {
+  lift = glider.lift_at(speed, load)
+  bending = moment(glider.line.strips, at, strip => {
+    pressure(speed) * strip.area() * strip.lift(lift) - load * gravity * strip_mass(strip)
+  })
+
+  bending.abs() / glider.batch.spar_strength(glider.shape.width_at(at))
+}

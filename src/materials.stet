@@ -1,0 +1,50 @@
+// What a wing is built of. Each week has its own batch, which differs from the handbook's figures
+// in ways that only a tunnel test or the flight shows.
+import json { Json }
+
+pub data Materials is Json {
+  max_lift_percent: Percent,
+  skin_drag_percent: Percent,
+  spar_strength_percent: Percent,
+
+  // How much of its maximum lift a part loses for being narrow. This is what a part of almost no
+  // width would lose, and one that's 1 m wide loses nothing.
+  narrow_loss_percent: Loss,
+}
+
+pub type Percent = Int where 80 <= it <= 120
+pub type Loss = Int where 0 <= it <= 30
+
+pub const handbook = Materials {
+  max_lift_percent: 100,
+  skin_drag_percent: 100,
+  spar_strength_percent: 100,
+  narrow_loss_percent: 15,
+}
+
+// The lift coefficient at which a part of this width stalls.
+pub fn Materials.max_lift(self, width: F64) -> F64 {
+  narrowness = max(1.0 - width, 0.0)
+  1.5 * ratio(@max_lift_percent) * (1.0 - ratio(@narrow_loss_percent) * narrowness)
+}
+
+// An airfoil's drag coefficient. It's higher for a narrow or a slow part, whose Reynolds number is
+// lower.
+pub fn Materials.section_drag(self, width: F64, speed: F64, lift: F64) -> F64 {
+  reynolds = speed * width / air_viscosity
+  usual = 0.006 + 0.005 * (lift - 0.45).powi(2)
+  usual * ratio(@skin_drag_percent) * (1.5e6 / reynolds).sqrt().sqrt()
+}
+
+const air_viscosity = 1.46e-5  // m²/s
+
+// The bending moment, in N·m, at which a part of this width gives way. The spar's depth, breadth
+// and thickness all grow with the width.
+pub fn Materials.spar_strength(self, width: F64) -> F64 {
+  9000.0 * ratio(@spar_strength_percent) * width.powi(3)
+}
+
+// The skin and the spar together, in kg for each meter of span. Every batch weighs the same.
+pub fn mass_per_meter(width: F64) -> F64 { 6.0 * width + 4.0 * width * width }
+
+fn ratio(percent: Int) -> F64 { F64(percent) / 100.0 }
