@@ -8,7 +8,7 @@ import ./wing { Meters, Part, Wing }
 pub const gravity = 9.81
 const air_density = 1.225
 const fuselage_mass = 230.0  // with the tail and the pilot
-const fuselage_drag_area = 0.055
+const fuselage_drag_area = 0.04
 
 pub type Glider {
   pub readonly line: LiftingLine,
@@ -29,14 +29,14 @@ data Cut {
 pub fn Glider.new(shape: Wing, batch: Materials) -> Glider {
   line = LiftingLine(shape)
   var wing_mass = 0.0
-  for strip in line.strips { wing_mass += 2.0 * strip_mass(strip) }
+  for strip in line.strips { wing_mass += 2.0 * strip_mass(strip, line.span) }
 
   loading = (fuselage_mass + wing_mass) * gravity / line.area
   cuts = shape.places_along().map(at => Cut {
     at,
     strength: batch.spar_strength(shape.width_at(F64(at))),
     moment_per_g: moment(line.strips, F64(at), strip => {
-      loading * strip.area() * strip.lift_share - gravity * strip_mass(strip)
+      loading * strip.area() * strip.lift_share - gravity * strip_mass(strip, line.span)
     }),
     moment_per_pascal: moment(line.strips, F64(at), strip => strip.area() * strip.twist_lift),
   })
@@ -44,7 +44,9 @@ pub fn Glider.new(shape: Wing, batch: Materials) -> Glider {
   Glider { line, wing_mass, shape, batch, cuts }
 }
 
-fn strip_mass(strip: Strip) -> F64 { mass_per_meter(strip.width) * (strip.outer - strip.inner) }
+fn strip_mass(strip: Strip, span: F64) -> F64 {
+  mass_per_meter(strip.width, span) * (strip.outer - strip.inner)
+}
 
 // The bending moment at a place, from all that's outboard of it. Each strip's force is spread
 // evenly.

@@ -29,9 +29,9 @@ pub fn Materials.max_lift(self, width: F64) -> F64 {
 }
 
 // An airfoil's drag coefficient. It's higher for a narrow or a slow part, whose Reynolds number is
-// lower.
+// lower. Past 2 million, earlier turbulence cancels the gain.
 pub fn Materials.section_drag(self, width: F64, speed: F64, lift: F64) -> F64 {
-  reynolds = speed * width / air_viscosity
+  reynolds = min(speed * width / air_viscosity, 2e6)
   usual = 0.006 + 0.005 * (lift - 0.45).powi(2)
   usual * ratio(@skin_drag_percent) * (1.5e6 / reynolds).sqrt().sqrt()
 }
@@ -41,10 +41,14 @@ const air_viscosity = 1.46e-5  // m²/s
 // The bending moment, in N·m, at which a part of this width gives way. The spar's depth, breadth
 // and thickness all grow with the width.
 pub fn Materials.spar_strength(self, width: F64) -> F64 {
-  9000.0 * ratio(@spar_strength_percent) * width.powi(3)
+  12000.0 * ratio(@spar_strength_percent) * width.powi(3)
 }
 
-// The skin and the spar together, in kg for each meter of span. Every batch weighs the same.
-pub fn mass_per_meter(width: F64) -> F64 { 6.0 * width + 4.0 * width * width }
+// In kg for each meter of span. A longer wing needs far more stiffening, or it would flutter. Every
+// batch weighs the same.
+pub fn mass_per_meter(width: F64, span: F64) -> F64 {
+  (skin, spar, stiffening) = (2.0 * width, 7.0 * width * width, width * (span / 10.0).powi(4))
+  skin + spar + stiffening
+}
 
 fn ratio(percent: Int) -> F64 { F64(percent) / 100.0 }

@@ -11,7 +11,7 @@ pub fn wing_of(stations: [(Distance, Width, Twist)], name: Str = "Sample") -> Wi
 
 // A cautious design, which should get round in any weather.
 pub fn trainer(name: Str = "Trainer") -> Wing {
-  wing_of([(0, 1.2, 0), (4, 0.95, 0), (7.5, 0.55, -1.5)], name)
+  wing_of([(0, 1.4, 0), (4, 1.15, 0), (8, 0.6, -1.5)], name)
 }
 
 // What a test can generate to get any wing at all, since few random lists of stations are in order.
