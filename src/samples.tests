@@ -34,3 +34,11 @@ pub fn Sketch.wing(self) -> Wing {
 pub fn is_near(actual: F64, expected: F64, tolerance: F64) -> Bool {
   (actual - expected).abs() <= tolerance
 }
+
+// So slender that any gust breaks it at the waist, 3 m from the root.
+pub fn wasp(name: Str = "Wasp") -> Wing {
+  wing_of([(0, 1.3, 0), (2, 1.2, 0), (3, 0.5, -6), (4, 1, 0), (9, 0.6, -1)], name)
+}
+
+// Its outer half is twisted up, so that stalls in every thermal.
+pub fn hook(name: Str = "Hook") -> Wing { wing_of([(0, 1.4, 0), (4, 1.15, 0), (8, 0.5, 4)], name) }

@@ -1,0 +1,76 @@
+// What happened on a flight, and where its time went.
+import json { Json }
+import ./figures { Hundredths, Tenths }
+import ./wing { Part }
+
+pub type Seconds = Tenths
+
+pub data Flight { legs: List<FlownLeg>, ending: Ending }
+
+// Every ending but `finished` came on the leg after the last that was flown.
+pub type Ending = finished | out_of_height | no_climb | stalled(Fault) | overloaded(Fault)
+
+// More was asked of the wing than it could give: lift in a stall, or g in an overload.
+pub data Fault { phase: Phase, asked: Hundredths, limit: Hundredths, part: Part }
+pub type Phase = gliding | circling
+
+pub data FlownLeg {
+  glide: Glide,
+  climb: Climb,
+  stall: Stall?,  // One that the pilot recovered from.
+  causes: Causes,
+}
+
+pub data Glide is Json {
+  speed_m_s: Tenths,
+  height_lost_m: Tenths,
+  gust_load_g: Hundredths,
+  breaking_load_g: Hundredths,
+}
+
+pub data Climb is Json { bank_deg: Int, speed_m_s: Tenths, radius_m: Tenths, rate_m_s: Hundredths }
+pub data Stall { fault: Fault, height_lost_m: Tenths }
+
+// Drag and sinking air cost height, and are charged the time that it would take to regain it in the
+// thermal's core.
+pub data Causes is Json {
+  cruising: Seconds = 0,  // The glide, had there been no wind.
+  wind: Seconds = 0,      // A tailwind gives time back.
+  induced_drag: Seconds = 0,
+  profile_drag: Seconds = 0,
+  fuselage_drag: Seconds = 0,
+  sinking_air: Seconds = 0,
+  circling: Seconds = 0,  // Climbing more slowly than the core rises.
+  stalls: Seconds = 0,    // The height that's dropped, and the wider circles afterward.
+}
+
+pub fn Causes.total(self) -> Seconds {
+  @cruising
+    + @wind
+    + @induced_drag
+    + @profile_drag
+    + @fuselage_drag
+    + @sinking_air
+    + @circling
+    + @stalls
+}
+
+pub fn Flight.time(self) -> Seconds { @legs.sum(leg => leg.causes.total()) }
+
+pub fn Flight.causes(self) -> Causes {
+  claim result.total() == @time()
+
+  var all = Causes {}
+  for leg in @legs {
+    all.cruising += leg.causes.cruising
+    all.wind += leg.causes.wind
+    all.induced_drag += leg.causes.induced_drag
+    all.profile_drag += leg.causes.profile_drag
+    all.fuselage_drag += leg.causes.fuselage_drag
+    all.sinking_air += leg.causes.sinking_air
+    all.circling += leg.causes.circling
+    all.stalls += leg.causes.stalls
+  }
+
+  all
+}

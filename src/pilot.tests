@@ -1,0 +1,115 @@
+import ./materials { handbook }
+import ./samples { Sketch, hook, is_near, trainer, wasp, wing_of }
+
+const fair = Leg {
+  distance_km: 12,
+  headwind_m_s: 0,
+  sinking_air_m_s: 0.2,
+  gust_m_s: 6,
+  thermal_m_s: 3,
+  thermal_radius_m: 180,
+}
+
+fn time_for(shape: Wing, leg: Leg) -> F64 {
+  flight = fly(shape, handbook, [leg])
+  expect flight.ending is :finished
+  F64(flight.time())
+}
+
+test "the trainer gets round at every extreme of the weather" {
+  leg = Leg {
+    distance_km: 15,
+    headwind_m_s: each(-9, 9),
+    sinking_air_m_s: 0.5,
+    gust_m_s: each(4, 12),
+    thermal_m_s: each(1.8, 5.5),
+    thermal_radius_m: each(100, 260),
+  }
+
+  expect fly(trainer(), handbook, [leg]).ending is :finished
+}
+
+test "worse air is slower" {
+  worse = each(
+    Leg { ..fair, headwind_m_s: 5 },
+    Leg { ..fair, sinking_air_m_s: 0.5 },
+    Leg { ..fair, thermal_m_s: 2 },
+    Leg { ..fair, thermal_radius_m: 110 },
+  )
+  expect time_for(trainer(), worse) > time_for(trainer(), fair)
+}
+
+test "the best wing depends on the weather" {
+  short = wing_of([(0, 1.15, 0), (4.4, 0.87, 0.5), (7, 0.73, 0), (8.8, 0.3, -1.5)])
+  long = wing_of([(0, 1.25, 0), (5.8, 0.85, 0.5), (9.3, 0.68, 0), (11.6, 0.27, -1)])
+  weak = Leg { ..fair, thermal_m_s: 2.3, thermal_radius_m: 120 }
+  strong = Leg { ..fair, thermal_m_s: 5, thermal_radius_m: 240 }
+  expect time_for(short, weak) < time_for(long, weak)
+  expect time_for(long, strong) < time_for(short, strong)
+}
+
+test "a stall names its part, and costs time" {
+  flight = fly(hook(), handbook, [fair, fair])
+  expect flight.ending is :finished
+  for leg in flight.legs {
+    expect leg.stall is some(stall) and stall.fault.part.from_m == 4 and stall.height_lost_m > 60
+    expect leg.causes.stalls > 30
+  }
+}
+
+test "an overload names its part, and ends the flight on that leg" {
+  slender = wing_of([(0, 1.1, 0), (5, 0.85, 0), (10, 0.4, -1)])
+  flight = fly(slender, handbook, [fair, Leg { ..fair, gust_m_s: 12, thermal_m_s: 5 }, fair])
+  expect flight.legs.size == 1
+  expect flight.ending is :overloaded(fault)
+    and fault.part.from_m == 0
+    and fault.asked > fault.limit
+  expect fly(wasp(), handbook, [fair]).ending is :overloaded(waist) and waist.part.worst_at_m == 3
+}
+
+test "a wing that can't carry the glider, reach the thermal or climb in it comes down" {
+  expect fly(wing_of([(0, 0.15, 0), (3, 0.15, 0)]), handbook, [fair]).ending is :stalled(_)
+  upwind = Leg { ..fair, distance_km: 15, headwind_m_s: 9 }
+  expect fly(wing_of([(0, 2.5, 0), (3, 2.5, 0)]), handbook, [upwind]).ending is :out_of_height
+  feeble = Leg { ..fair, thermal_m_s: 1.8, thermal_radius_m: 100 }
+  expect fly(wing_of([(0, 2.5, 0), (15, 1.2, -3)]), handbook, [feeble]).ending is :no_climb
+}
+
+// Works the leg out again from what its log says was flown.
+fn check_leg(shape: Wing, batch: Materials, leg: Leg, flown: FlownLeg) {
+  glider = Glider(shape, batch)
+  (speed, height) = (F64(flown.glide.speed_m_s), F64(flown.glide.height_lost_m))
+  gliding = 1000.0 * F64(leg.distance_km) / (speed - F64(leg.headwind_m_s))
+  expect is_near(height, gliding * (glider.sink(speed) + F64(leg.sinking_air_m_s)), 0.051)
+  expect height <= 1200.0
+
+  // The causes add up to the time by a stopwatch, as far as the rounded rate of climb can tell.
+  regained = height + F64(flown.stall?.height_lost_m else 0)
+  (rate, time) = (F64(flown.climb.rate_m_s), F64(flown.causes.total()))
+  expect gliding + regained / (rate + 0.005) - 1.0 <= time
+  expect time <= gliding + regained / (rate - 0.005) + 1.0
+
+  // No stall or overload goes unreported, and no stall is made up.
+  asked = 1.15 + 0.02 * F64(leg.gust_m_s)
+  stalls = glider.line.strips.any(strip => strip.lift(asked) > batch.max_lift(strip.width))
+  expect stalls == (flown.stall is not none)
+  expect stalls or flown.causes.stalls == 0
+  expect flown.glide.gust_load_g <= flown.glide.breaking_load_g
+}
+
+fn check_flight(shape: Wing, batch: Materials, course: [Leg]) {
+  flight = fly(shape, batch, course)
+  for i, flown in flight.legs { check_leg(shape, batch, course[i], flown) }
+  if flight.ending is :stalled(fault) | :overloaded(fault) {
+    expect fault.asked >= fault.limit and fault.part == shape.part_at(fault.part.worst_at_m)
+  }
+}
+
+test "any wing's log is true to its flight" (sketch: Sketch, batch: Materials, course: [Leg; 3]) {
+  check_flight(sketch.wing(), batch, course)
+}
+
+// Few generated wings get far, so these try the later parts of a leg.
+test "a flyable wing's log is true to its flight" (batch: Materials, course: [Leg; 3]) {
+  check_flight(each(trainer(), hook()), batch, course)
+}
