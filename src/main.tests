@@ -88,6 +88,15 @@ test "a team's wings are saved for that team alone" {
   })
 }
 
+test "a wing gets the same analysis as a draft and once it's saved" {
+  with_server(() => {
+    ann = new_team("ann")
+    saved = ann.get("/wings/{save_wing(ann, trainer())}/analysis")
+    expect saved.json_at("span_m") == "16.00" and saved.int_at("lift_spread.size") == 48
+    expect ann.post("/analysis", json.encode(trainer())).body == saved.body
+  })
+}
+
 test "an old session needs the password to delete the account" {
   with_server(() => {
     ann = sign_up("ann")
@@ -102,6 +111,7 @@ fn set_up_customer(name: Str) -> Customer {
   (olga, intern, spare) = (log_in("olga"), new_team(name), sign_up("{name}2"))
   seat = "/teams/{intern.get("/team").text_at("id")}/members/{name}2"
   _ = olga.put(seat, "")
+  _ = intern.post("/analysis", json.encode(trainer()))
   _ = save_wing(intern, trainer("{name}'s wing"))
   Customer {
     people: [intern],

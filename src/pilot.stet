@@ -10,7 +10,7 @@ import ./wing { Wing }
 pub const circling_lift = 1.15
 
 // A thermal's bumps add this much lift coefficient for each m/s of the leg's gust.
-const lift_per_gust = 0.02
+pub const lift_per_gust = 0.02
 
 // Each leg starts at the top of a thermal, this far above the lowest safe height.
 const working_height = 1200.0

@@ -6,12 +6,15 @@ import server/private_rows { Private }
 import server/verbs { Verbs }
 import ./access
 import ./names { Name }
+import ./reports { Analysis }
 import ./state { database }
 import ./wing { Station, Stations, Wing }
 
 pub fn add_routes(edit router: http.Router<Text>) {
   router.read("GET /wings", list)
   router.read("GET /wings/:id", show)
+  router.read("GET /wings/:id/analysis", analyze_saved)
+  router.read("POST /analysis", analyze_draft)
   router.write("POST /wings", create)
   router.write("DELETE /wings/:id", delete)
 }
@@ -36,6 +39,17 @@ fn list(caller: SignedIn<Text>, request: Request) -> WingsResponse {
 
 fn show(caller: SignedIn<Text>, request: Request, id: Str) -> WingResponse {
   database.read(request, state => describe(id, access.reader_for(state, caller).wing(state, id)))
+}
+
+fn analyze_saved(caller: SignedIn<Text>, request: Request, id: Str) -> Analysis {
+  database.read(request, state => reports.analyze(access.reader_for(state, caller).wing(state, id)))
+}
+
+data Draft is Json { name: Name = "Draft", stations: Stations }
+
+// For trying a shape without saving it.
+fn analyze_draft(_: SignedIn<Text>, draft: Draft) -> Analysis {
+  reports.analyze(Wing { name: draft.name, stations: draft.stations })
 }
 
 fn create(caller: SignedIn<Text>, request: Request, new: NewWing) -> Response {
