@@ -26,3 +26,4 @@
 - An intern is on one team at most, and seating them on another moves them. The team keeps its work.
 - Team names are unique, ignoring case. There are at most 500 teams, and a team is never removed.
 - A saved wing can't be edited, only deleted. A team keeps at most 1,000.
+- A week that passes entirely while the server is down is skipped.

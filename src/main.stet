@@ -6,22 +6,35 @@ import system
 import server/auth
 import server/config
 import server/http
+import server/jobs
 import server/members
 import server/private_rows
+import server/rules
 import server/saved_state
 import ./access
 import ./accounts
+import ./friday
 import ./state { database, organizer_role }
 import ./teams
+import ./week { Week }
+import ./weeks
 import ./wings
 
 // A team's rows can only be read for someone who's on that team now.
 claim never uses private_rows.read_as except [access.reader_for, access.writer_for]
 
+// A closed week shows its weather, so no route may close one, even a copy.
+claim never uses Week.close except [friday.close_week]
+
 fn add_routes(edit router: http.Router<Text>) {
   accounts.add_routes(edit router)
   teams.add_routes(edit router)
   wings.add_routes(edit router)
+  weeks.add_routes(edit router)
+  router.background(() => {
+    jobs.when_due(database, state => state.weeks.times(it => it.closes), friday.close_week)
+  })
+
   router.health("/healthz", () => true)
 }
 
@@ -40,6 +53,7 @@ fn main() {
   http_config.validate(host)
   with saved_state.Store = database.open() {
     members.add_admin_from_env("ORGANIZER_NAME", "ORGANIZER_PASSWORD", database, organizer_role)
+    database.change(rules.no_caller(), (state, tx) => friday.open_week(edit state, tx.now))
     cores.each(config.core_count(port), _ => {
       http.serve(
         host,

@@ -1,6 +1,7 @@
 // These tests run the real server on a simulated network, disk and clock. It starts on Monday
 // 2027-03-01, just after 09:00 UTC.
 import json
+import time
 import server/access_test { Customer }
 import server/request_search
 import server/scenarios { Reply, TestClient, anonymous, as_user, day, kill, start, wait }
@@ -8,6 +9,14 @@ import ./samples { trainer }
 import ./wing { Wing }
 
 with scenarios
+
+const this_week: Str = "/weeks/2027-03-05"
+
+fn wait_until(utc: Str) {
+  wait(
+    (time.parse("{utc}Z") else panic("that's a time")) - Moment.from_ms(scenarios.checkpoint().at)
+  )
+}
 
 fn with_server(scene: fn()) {
   scenarios.run(main, settings: ["ORGANIZER_NAME=olga", "ORGANIZER_PASSWORD=olga password"], scene)
@@ -83,6 +92,7 @@ test "a team's wings are saved for that team alone" {
     expect ann.get("/wings/{id}").json_at("stations") == json.encode(trainer().stations)
     expect bo.get("/wings").int_at("wings.size") == 0
     expect bo.get("/wings/{id}").status() == 404 and bo.delete("/wings/{id}").status() == 404
+    expect bo.get("/wings/{id}/analysis").status() == 404
     expect ann.delete("/wings/{id}").status() == 204
     expect ann.get("/wings").int_at("wings.size") == 0
   })
@@ -94,6 +104,26 @@ test "a wing gets the same analysis as a draft and once it's saved" {
     saved = ann.get("/wings/{save_wing(ann, trainer())}/analysis")
     expect saved.json_at("span_m") == "16.00" and saved.int_at("lift_spread.size") == 48
     expect ann.post("/analysis", json.encode(trainer())).body == saved.body
+  })
+}
+
+test "a week shows only its outline until Friday, and then the next one opens" {
+  with_server(() => {
+    ann = sign_up("ann")
+    announced = ann.get(this_week)
+    expect announced.text_at("closes_at").starts_with("2027-03-05T16:00:00")
+    expect not announced.contains("course") and not announced.contains("materials")
+    expect ann.get("/weeks/2027-03-12").status() == 404
+
+    start([])
+    wait_until("2027-03-05T15:59:50")
+    expect ann.get(this_week).body == announced.body
+
+    wait(20s)
+    flown = ann.get(this_week)
+    expect flown.json_at("outline") == announced.json_at("outline")
+    expect flown.int_at("course.size") == 8 and flown.contains("spar_strength_percent")
+    expect ann.get("/weeks").text_at("weeks.0.friday") == "2027-03-12"
   })
 }
 
@@ -123,7 +153,10 @@ fn set_up_customer(name: Str) -> Customer {
 
 test "each route keeps teams apart" {
   set_time_limit(5m)
-  access_test.run(with_server, set_up_customer)
+  access_test.run(with_server, set_up_customer, [
+    :shared("GET /weeks"),
+    :shared("GET /weeks/:friday"),
+  ])
 }
 
 // This fails if a request breaks a rule in state.stet, causes a panic or gets a 500.

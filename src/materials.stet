@@ -22,6 +22,15 @@ pub const handbook = Materials {
   narrow_loss_percent: 15,
 }
 
+pub fn draw() -> Materials {
+  Materials {
+    max_lift_percent: 94 + Random.below(13),
+    skin_drag_percent: 85 + Random.below(31),
+    spar_strength_percent: 80 + Random.below(41),
+    narrow_loss_percent: 5 + Random.below(21),
+  }
+}
+
 // The lift coefficient at which a part of this width stalls.
 pub fn Materials.max_lift(self, width: F64) -> F64 {
   narrowness = max(1.0 - width, 0.0)

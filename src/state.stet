@@ -1,9 +1,11 @@
 // The stored data, and the rules that every change to it has to pass.
+import time { Date }
 import unicode
 import server/private_rows { Private }
 import server/saved_state { Tx }
 import server/store
 import ./names { Name }
+import ./week { Week }
 import ./wing { Wing }
 
 // The role of those who make teams and seat the interns.
@@ -22,11 +24,21 @@ pub SeatIndexes is store.Indexes<Text, Text> {
   fn add_keys(edit self, _member: Text, team: Text) { @team.add(team) }
 }
 
+pub data WeekIndexes { closes: store.Due }
+
+pub WeekIndexes is store.Indexes<Date, Week> {
+  fn add_keys(edit self, _friday: Date, row: Week) {
+    if not row.is_closed { @closes.add(row.closes_at) }
+  }
+}
+
 pub type State {
   pub teams: store.Table<Text, Team, store.InMemory, TeamIndexes> = store.Table(),
 
   // Each member's team.
   pub seats: store.Table<Text, Text, store.InMemory, SeatIndexes> = store.Table(),
+
+  pub weeks: store.Table<Date, Week, store.InMemory, WeekIndexes> = store.Table(),
 
   // By team and id. A `Private` row's owner is its team, and only access.stet can look inside it.
   pub wings: store.Table<(Text, Text), Private<Wing>> = store.Table(),
@@ -44,7 +56,7 @@ pub fn State.team_name(self, id: Str) -> Text {
 // and stays.
 pub fn State.remove_member(edit self, edit tx: Tx, _member_id: Str) {
   // A new table won't compile until it's listed here.
-  State { teams: _, seats: _, wings: _ } = self
+  State { teams: _, seats: _, weeks: _, wings: _ } = self
   @seats.remove(tx.user_id)
 }
 
@@ -54,7 +66,8 @@ pub State is saved_state.Stored {
   // This runs after every change, whichever route or job made it. If a rule is broken, nothing is
   // saved.
   fn rules(before: State, after: State, edit tx: Tx) {
-    State { teams, seats, wings } = after  // A new table won't compile until it's listed here.
+    // A new table won't compile until it's listed here.
+    State { teams, seats, weeks, wings } = after
 
     by_organizer = teams.all_changes(before.teams, (_, _, _) => tx.role >= organizer_role)
     tx.guard_rule("only an organizer changes the teams", by_organizer)
@@ -70,6 +83,17 @@ pub State is saved_state.Stored {
     })
 
     tx.guard_rule("only a team changes its wings", own_wings)
+
+    weeks_only_close = weeks.all_changes(before.weeks, (_, old_week, new_week) => {
+      new_week is some(later)
+        and if old_week is some(earlier) {
+          earlier.may_become(later, tx.now)
+        } else {
+          not later.is_closed
+        }
+    })
+
+    tx.guard_rule("a week keeps its weather, and closes only at its deadline", weeks_only_close)
   }
 }
 

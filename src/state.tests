@@ -3,15 +3,20 @@
 
 import ./samples { trainer }
 
+const friday = Date { year: 2027, month: 3, day: 5 }
+const deadline = friday.start_of_day() + 16h
+const monday = deadline - 100h
+
 // Returns whether the rules let `user_id` make this edit. Olga is the organizer, Ann is on the
 // team "kites", and Bo is on "owls".
-fn is_allowed(user_id: Str, make_edit: fn(edit State)) -> Bool {
+fn is_allowed(user_id: Str, make_edit: fn(edit State), now: Moment = monday) -> Bool {
   var before = State {}
   before.seats.put("ann", "kites")
   before.seats.put("bo", "owls")
   before.wings.put(("kites", "1"), Private("kites", trainer()))
+  before.weeks.put(friday, Week.draw(deadline))
   role = if user_id == "olga" { organizer_role } else { 0 }
-  var after = copy before, tx = saved_state.fake_tx(user_id, Moment.epoch(), role)
+  var after = copy before, tx = saved_state.fake_tx(user_id, now, role)
   make_edit(edit after)
   saved_state.run_rules(before, after, edit tx)
   tx.broken_rule is none
@@ -33,4 +38,13 @@ test "only a team changes its wings" {
   expect is_allowed("ann", state => state.wings.remove(("kites", "1")))
   expect not is_allowed(each("bo", "olga", ""), state => state.wings.remove(("kites", "1")))
   expect not is_allowed("ann", state => state.wings.put(("kites", "2"), Private("owls", trainer())))
+}
+
+fn close(edit state: State) { expect state.weeks.update(friday, row => row.close()) }
+
+test "a week keeps its weather, and closes only at its deadline" {
+  expect is_allowed("", state => close(edit state), deadline)
+  expect not is_allowed("", state => close(edit state), deadline - 1ms)
+  expect not is_allowed("olga", state => state.weeks.put(friday, Week.draw(deadline)))
+  expect not is_allowed("olga", state => state.weeks.remove(friday), deadline)
 }

@@ -1,5 +1,6 @@
 // A week's course of rising air, and the outline of it that's announced.
 import json { Json }
+import server/store
 import ./figures { Tenths }
 
 pub const leg_count = 8
@@ -36,6 +37,8 @@ pub type Weather { pub readonly outline: Outline, pub readonly legs: List<Leg> }
 
   // The announcement is true of every leg.
   claim every leg in @legs { @outline.covers(leg) }
+
+pub Weather is store.Row
 
 fn Outline.covers(self, leg: Leg) -> Bool {
   @thermal_m_s.from <= leg.thermal_m_s <= @thermal_m_s.to

@@ -1,0 +1,15 @@
+// The league's timetable, in UTC. A week is named by its Friday.
+import time { Date }
+
+// When entries close and the gliders fly.
+pub fn deadline(friday: Date) -> Moment { friday.start_of_day() + 16h }
+
+// The Friday of the next deadline. At the deadline itself, that's a week away.
+pub fn next_friday(now: Moment) -> Date {
+  friday = days_after(time.date(now).monday(), 4)
+  if now < deadline(friday) { friday } else { days_after(friday, 7) }
+}
+
+fn days_after(date: Date, days: Int) -> Date {
+  date.plus_days(days) else panic("the clock is before the year 9999")
+}

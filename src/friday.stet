@@ -1,0 +1,22 @@
+// What happens at each week's deadline.
+import time { Date }
+import server/saved_state { Tx }
+import ./calendar
+import ./state { State }
+import ./week { Week }
+
+// Opens the week that it is now, unless that's been done. Weeks that passed while the server was
+// down are skipped, since nobody could have entered them.
+pub fn open_week(edit state: State, now: Moment) {
+  friday = calendar.next_friday(now)
+  if not state.weeks.has(friday) {
+    state.weeks.insert(friday, Week.draw(calendar.deadline(friday)))
+  }
+}
+
+pub fn close_week(edit state: State, edit tx: Tx, friday: Date) {
+  var due = state.weeks.get(friday) else panic("a week that's due is there")
+  due.close()
+  state.weeks.put(friday, due)
+  open_week(edit state, tx.now)
+}

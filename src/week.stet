@@ -1,0 +1,38 @@
+// One week of the league. Its weather and materials are drawn when it opens, and are private to
+// this module until it closes.
+import server/store
+import ./materials { Materials }
+import ./weather { Leg, Outline, Weather }
+
+pub type Week {
+  pub readonly closes_at: Moment,
+  pub readonly is_closed: Bool = false,
+  air: Weather,
+  batch: Materials,
+}
+
+pub Week is store.Row
+
+pub fn Week.draw(closes_at: Moment) -> Week {
+  Week { closes_at, air: weather.draw(), batch: materials.draw() }
+}
+
+pub fn Week.outline(self) -> Outline { @air.outline }
+
+// Both are tested, since the flights can run late, and the clock can be set back after them.
+pub fn Week.is_open(self, now: Moment) -> Bool { not @is_closed and now < @closes_at }
+
+pub fn Week.close(edit self) { @is_closed = true }
+
+pub data Revealed { course: List<Leg>, batch: Materials }
+
+pub fn Week.revealed(self) -> Revealed? {
+  claim (result is none) == not @is_closed
+
+  if @is_closed { Revealed { course: @air.legs, batch: @batch } } else { none }
+}
+
+// Closing is the only thing that ever happens to a week.
+pub fn Week.may_become(self, later: Week, now: Moment) -> Bool {
+  later == self or (now >= @closes_at and later == Week { ..self, is_closed: true })
+}
