@@ -27,3 +27,4 @@
 - Team names are unique, ignoring case. There are at most 500 teams, and a team is never removed.
 - A saved wing can't be edited, only deleted. A team keeps at most 1,000.
 - A week that passes entirely while the server is down is skipped.
+- A test or an entry keeps its own copy of the wing, so deleting the wing doesn't affect it.

@@ -1,9 +1,11 @@
 // Who may see what. Handlers look inside a team's rows only through these functions.
 import error
+import time { Date }
 import server/http
 import server/private_rows { Private, Reader }
 import server/saved_state { Tx }
 import ./state { State }
+import ./tunnel { Account }
 import ./wing { Wing }
 
 // An intern, acting for the team that they're on now.
@@ -39,4 +41,9 @@ pub fn Teammate.open<T: Copy>(self, stored: Private<T>) -> T {
 // Another team's wing gets 404, as if it didn't exist.
 pub fn Teammate.wing(self, state: State, id: Str) -> Wing {
   @open(error.found(state.wings.get((@team(), id))))
+}
+
+// A team has no row for a week until it buys a test.
+pub fn Teammate.account(self, state: State, friday: Date) -> Account {
+  if state.accounts.get((friday, @team())) is some(stored) { @open(stored) } else { Account() }
 }

@@ -10,6 +10,9 @@ pub fn next_friday(now: Moment) -> Date {
   if now < deadline(friday) { friday } else { days_after(friday, 7) }
 }
 
+// When a tunnel test that's bought now comes back.
+pub fn next_morning(now: Moment) -> Moment { time.date(now).start_of_day() + 30h }
+
 fn days_after(date: Date, days: Int) -> Date {
   date.plus_days(days) else panic("the clock is before the year 9999")
 }

@@ -13,24 +13,34 @@ import server/rules
 import server/saved_state
 import ./access
 import ./accounts
+import ./bookings
 import ./friday
 import ./state { database, organizer_role }
 import ./teams
+import ./tunnel
 import ./week { Week }
 import ./weeks
 import ./wings
 
-// A team's rows can only be read for someone who's on that team now.
-claim never uses private_rows.read_as except [access.reader_for, access.writer_for]
+// A team's rows can only be read for someone who's on that team now, or by the rules.
+claim never uses private_rows.read_as except [
+  access.reader_for,
+  access.writer_for,
+  state.State.rules,
+]
 
 // A closed week shows its weather, so no route may close one, even a copy.
 claim never uses Week.close except [friday.close_week]
+
+// Only a test that's paid for is built from the week's real materials.
+claim never uses Week.build except [tunnel.Account.buy]
 
 fn add_routes(edit router: http.Router<Text>) {
   accounts.add_routes(edit router)
   teams.add_routes(edit router)
   wings.add_routes(edit router)
   weeks.add_routes(edit router)
+  bookings.add_routes(edit router)
   router.background(() => {
     jobs.when_due(database, state => state.weeks.times(it => it.closes), friday.close_week)
   })

@@ -1,10 +1,12 @@
 // These tests run the real server on a simulated network, disk and clock. It starts on Monday
 // 2027-03-01, just after 09:00 UTC.
 import json
+import tasks
 import time
 import server/access_test { Customer }
 import server/request_search
 import server/scenarios { Reply, TestClient, anonymous, as_user, day, kill, start, wait }
+import server/two_worlds
 import ./samples { trainer }
 import ./wing { Wing }
 
@@ -42,6 +44,19 @@ fn new_team(name: Str) -> TestClient {
   expect olga.put("/teams/{team}/members/{name}", "").status() == 204
   intern
 }
+
+// Signs up an intern, and puts them on the same team as `intern`.
+fn add_teammate(intern: TestClient, name: Str) -> TestClient {
+  (teammate, team) = (sign_up(name), intern.get("/team").text_at("id"))
+  expect log_in("olga").put("/teams/{team}/members/{name}", "").status() == 204
+  teammate
+}
+
+fn buy(intern: TestClient, wing_id: Str, kind: Str, week_path: Str = this_week) -> Reply {
+  intern.post("{week_path}/tests", json.object().put("wing_id", wing_id).put("kind", kind).finish())
+}
+
+fn credits(intern: TestClient) -> Int { intern.get("{this_week}/tests").int_at("credits_left") }
 
 // Returns the wing's id.
 fn save_wing(intern: TestClient, design: Wing) -> Text {
@@ -127,6 +142,91 @@ test "a week shows only its outline until Friday, and then the next one opens" {
   })
 }
 
+test "a test is charged at once, and comes back next morning to that team alone" {
+  with_server(() => {
+    (ann, bo) = (new_team("ann"), new_team("bo"))
+    (amy, id) = (add_teammate(ann, "amy"), save_wing(ann, trainer()))
+    receipt = buy(ann, id, "load")
+    expect receipt.int_at("credits_left") == 2 and not receipt.contains("result")
+
+    // None of these is charged.
+    expect buy(amy, id, "load").status() == 402 and buy(amy, id, "smoke").status() == 400
+    expect buy(amy, "nothing", "drag").status() == 404 and buy(bo, id, "drag").status() == 404
+    expect credits(amy) == 2 and credits(bo) == 5
+
+    expect ann.delete("/wings/{id}").status() == 204
+    wait_until("2027-03-02T05:59:50")
+    expect not amy.get("{this_week}/tests").contains("result")
+    wait(20s)
+    expect amy.get("{this_week}/tests").int_at("tests.0.result.load.speeds.size") == 8
+    expect bo.get("{this_week}/tests").int_at("tests.size") == 0
+  })
+}
+
+test "Friday is too late for a test, and the next week brings new credits" {
+  with_server(() => {
+    ann = new_team("ann")
+    id = save_wing(ann, trainer())
+    expect buy(ann, id, "drag").status() == 201
+    wait_until("2027-03-05T00:00:01")
+    expect buy(ann, id, "drag").status() == 409 and credits(ann) == 4
+    wait_until("2027-03-05T16:00:10")
+    expect buy(ann, id, "drag").status() == 409
+    expect buy(ann, id, "stall", "/weeks/2027-03-12").int_at("credits_left") == 3
+  })
+}
+
+test "teammates who buy at the same time can't spend a credit twice" {
+  with_server(() => {
+    ann = new_team("ann")
+    (team, id) = ([ann, add_teammate(ann, "amy")], save_wing(ann, trainer()))
+    statuses =
+      simulate(only: [], () => tasks.map_index(4, i => buy(team[i % 2], id, "stall").status()))
+    expect statuses.sorted() == [201, 201, 402, 402] and credits(ann) == 1
+  })
+}
+
+test "whatever fails, a test is charged just if it's kept, and a retry isn't charged again" {
+  with_server(() => {
+    ann = new_team("ann")
+    id = save_wing(ann, trainer())
+    keyed = [ann.with_header("idempotency-key", "a"), ann.with_header("idempotency-key", "b")]
+    replies = simulate(() => tasks.map_index(2, i => buy(keyed[i], id, "stall")))
+
+    saved = ann.get("{this_week}/tests")
+    expect saved.int_at("credits_left") == 5 - 2 * saved.int_at("tests.size")
+    for reply in replies {
+      if reply.end is :status(201) { expect saved.contains(reply.text_at("test.id")) }
+    }
+
+    for client in keyed { expect buy(client, id, "stall").status() == 201 }
+    expect credits(ann) == 1
+  })
+}
+
+test "an intern who changes teams leaves the old team's tests behind" {
+  with_server(() => {
+    (ann, bo) = (new_team("ann"), new_team("bo"))
+    (keyed, id) = (ann.with_header("idempotency-key", "a"), save_wing(ann, trainer("Secret")))
+    expect buy(keyed, id, "stall").contains("Secret")
+    _ = log_in("olga").put("/teams/{bo.get("/team").text_at("id")}/members/ann", "")
+    expect ann.get("{this_week}/tests").int_at("tests.size") == 0
+    expect not buy(keyed, id, "stall").contains("Secret")
+  })
+}
+
+test "no other team can tell that a test was bought" {
+  two_worlds.run(with_server, worlds => {
+    (ann, bo) = (new_team("ann"), new_team("bo"))
+    id = save_wing(ann, trainer())
+    _ = worlds.secretly(owner: ann, outsiders: [bo, anonymous()], () => buy(ann, id, "load"))
+
+    // With a wing to analyze, the search for requests outgrows the test runner's memory.
+    _ = ann.delete("/wings/{id}")
+    wait(day)
+  })
+}
+
 test "an old session needs the password to delete the account" {
   with_server(() => {
     ann = sign_up("ann")
@@ -142,7 +242,9 @@ fn set_up_customer(name: Str) -> Customer {
   seat = "/teams/{intern.get("/team").text_at("id")}/members/{name}2"
   _ = olga.put(seat, "")
   _ = intern.post("/analysis", json.encode(trainer()))
-  _ = save_wing(intern, trainer("{name}'s wing"))
+  id = save_wing(intern, trainer("{name}'s wing"))
+  _ = buy(intern, id, "drag")
+  _ = buy(intern, id, "load")
   Customer {
     people: [intern],
     staff: [olga],

@@ -5,6 +5,7 @@ import server/private_rows { Private }
 import server/saved_state { Tx }
 import server/store
 import ./names { Name }
+import ./tunnel { Account }
 import ./week { Week }
 import ./wing { Wing }
 
@@ -42,6 +43,9 @@ pub type State {
 
   // By team and id. A `Private` row's owner is its team, and only access.stet can look inside it.
   pub wings: store.Table<(Text, Text), Private<Wing>> = store.Table(),
+
+  // By Friday and team.
+  pub accounts: store.Table<(Date, Text), Private<Account>> = store.Table(),
 }
 
 pub State is store.Tables
@@ -56,7 +60,7 @@ pub fn State.team_name(self, id: Str) -> Text {
 // and stays.
 pub fn State.remove_member(edit self, edit tx: Tx, _member_id: Str) {
   // A new table won't compile until it's listed here.
-  State { teams: _, seats: _, weeks: _, wings: _ } = self
+  State { teams: _, seats: _, weeks: _, wings: _, accounts: _ } = self
   @seats.remove(tx.user_id)
 }
 
@@ -67,7 +71,7 @@ pub State is saved_state.Stored {
   // saved.
   fn rules(before: State, after: State, edit tx: Tx) {
     // A new table won't compile until it's listed here.
-    State { teams, seats, weeks, wings } = after
+    State { teams, seats, weeks, wings, accounts } = after
 
     by_organizer = teams.all_changes(before.teams, (_, _, _) => tx.role >= organizer_role)
     tx.guard_rule("only an organizer changes the teams", by_organizer)
@@ -94,6 +98,25 @@ pub State is saved_state.Stored {
     })
 
     tx.guard_rule("a week keeps its weather, and closes only at its deadline", weeks_only_close)
+
+    own_accounts = accounts.all_changes(before.accounts, ((_, team), _, account) => {
+      before.is_change_by(team, tx) and belongs_to(account, team)
+    })
+
+    tx.guard_rule("only a team spends its credits", own_accounts)
+
+    no_refunds = accounts.all_changes(before.accounts, ((_, team), old_row, new_row) => {
+      reader = private_rows.read_as(team)
+      earlier = if old_row is some(row) and row.read(reader) is some(found) {
+        found
+      } else {
+        Account()
+      }
+
+      new_row is some(row) and row.read(reader) is some(later) and later.follows(earlier)
+    })
+
+    tx.guard_rule("a test is never refunded or replaced", no_refunds)
   }
 }
 

@@ -2,6 +2,7 @@
 // would notice if a rule were weakened or removed.
 
 import ./samples { trainer }
+import ./tunnel { Kind }
 
 const friday = Date { year: 2027, month: 3, day: 5 }
 const deadline = friday.start_of_day() + 16h
@@ -15,11 +16,19 @@ fn is_allowed(user_id: Str, make_edit: fn(edit State), now: Moment = monday) -> 
   before.seats.put("bo", "owls")
   before.wings.put(("kites", "1"), Private("kites", trainer()))
   before.weeks.put(friday, Week.draw(deadline))
+  before.accounts.put((friday, "kites"), Private("kites", account_with([:stall], before)))
   role = if user_id == "olga" { organizer_role } else { 0 }
   var after = copy before, tx = saved_state.fake_tx(user_id, now, role)
   make_edit(edit after)
   saved_state.run_rules(before, after, edit tx)
   tx.broken_rule is none
+}
+
+fn account_with(kinds: [Kind], state: State) -> Account {
+  current = state.weeks.get(friday) else panic("the week is open")
+  var account = Account()
+  for kind in kinds { account.buy("", kind, trainer(), current, monday) }
+  account
 }
 
 test "only an organizer changes the teams" {
@@ -47,4 +56,19 @@ test "a week keeps its weather, and closes only at its deadline" {
   expect not is_allowed("", state => close(edit state), deadline - 1ms)
   expect not is_allowed("olga", state => state.weeks.put(friday, Week.draw(deadline)))
   expect not is_allowed("olga", state => state.weeks.remove(friday), deadline)
+}
+
+fn put_account(edit state: State, kinds: [Kind]) {
+  state.accounts.put((friday, "kites"), Private("kites", account_with(kinds, state)))
+}
+
+test "only a team spends its credits" {
+  expect is_allowed("ann", state => put_account(edit state, [:stall, :drag]))
+  expect not is_allowed(each("bo", "olga", ""), state => put_account(edit state, [:stall, :drag]))
+}
+
+test "a test is never refunded or replaced" {
+  expect not is_allowed("ann", state => put_account(edit state, []))
+  expect not is_allowed("ann", state => put_account(edit state, [:drag, :drag]))
+  expect not is_allowed("ann", state => state.accounts.remove((friday, "kites")))
 }

@@ -1,8 +1,10 @@
 // One week of the league. Its weather and materials are drawn when it opens, and are private to
 // this module until it closes.
 import server/store
+import ./glider { Glider }
 import ./materials { Materials }
 import ./weather { Leg, Outline, Weather }
+import ./wing { Wing }
 
 pub type Week {
   pub readonly closes_at: Moment,
@@ -23,6 +25,9 @@ pub fn Week.outline(self) -> Outline { @air.outline }
 pub fn Week.is_open(self, now: Moment) -> Bool { not @is_closed and now < @closes_at }
 
 pub fn Week.close(edit self) { @is_closed = true }
+
+// Builds a wing from this week's materials, which its figures give away. It's for the tunnel alone.
+pub fn Week.build(self, shape: Wing) -> Glider { Glider(shape, @batch) }
 
 pub data Revealed { course: List<Leg>, batch: Materials }
 

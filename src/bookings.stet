@@ -1,0 +1,77 @@
+// The routes for buying tunnel tests and reading their results.
+import error
+import json { Json }
+import time { Date }
+import server/http { Created, Request, Response, SignedIn }
+import server/private_rows { Private }
+import server/verbs { Verbs }
+import ./access
+import ./state { database }
+import ./tunnel { Kind, Report, Test }
+import ./wing { Wing }
+
+pub fn add_routes(edit router: http.Router<Text>) {
+  router.read("GET /weeks/:friday/tests", list)
+  router.write("POST /weeks/:friday/tests", buy)
+}
+
+data TestResponse is Json {
+  id: Text,
+  kind: Kind,
+  price: Int,
+  wing: Wing,
+  ready_at: Moment,
+  result: Report?,
+}
+
+fn describe(bought: Test, now: Moment) -> TestResponse {
+  TestResponse {
+    id: bought.id,
+    kind: bought.kind,
+    price: bought.price,
+    wing: bought.shape,
+    ready_at: bought.ready_at,
+    result: bought.report_at(now),
+  }
+}
+
+data TestsResponse is Json { credits_left: Int, prices: Map<Text, Int>, tests: List<TestResponse> }
+
+fn list(caller: SignedIn<Text>, request: Request, friday: Date) -> TestsResponse {
+  now = Clock.now()
+  database.read(request, state => {
+    teammate = access.reader_for(state, caller)
+    _ = error.found(state.weeks.get(friday))
+    account = teammate.account(state, friday)
+    TestsResponse {
+      credits_left: account.left,
+      prices: Map.of(Kind.all, kind => (copy kind.name, Int(kind.price))),
+      tests: account.tests.map(bought => describe(bought, now)),
+    }
+  })
+}
+
+data Order is Json { wing_id: Text, kind: Kind }
+data Receipt is Json { credits_left: Int, test: TestResponse }
+
+// The balance is read and written in one change, so two teammates can't spend the same credit.
+fn buy(caller: SignedIn<Text>, request: Request, friday: Date, order: Order) -> Response {
+  database.write(request, caller, (state, tx) => {
+    teammate = access.writer_for(state, tx)
+    current = error.found(state.weeks.get(friday))
+    shape = teammate.wing(state, order.wing_id)
+    var account = teammate.account(state, friday)
+    account.buy(tx.new_id(), order.kind, shape, current, tx.now) catch refusal {
+      fail match refusal {
+        :too_late =>
+          error.conflict("the result wouldn't be back before the flight", code: "too_late")
+        :too_few_credits =>
+          error.new(402, "your team has too few credits left", code: "too_few_credits")
+      }
+    }
+
+    state.accounts.put((friday, teammate.team()), Private(teammate.team(), account))
+    bought = account.tests[account.tests.size - 1]
+    Created(Receipt { credits_left: account.left, test: describe(bought, tx.now) }).respond()
+  })
+}

@@ -1,0 +1,95 @@
+// A team's tunnel credits for one week, and the tests that they bought.
+import json { Json }
+import server/store
+import ./calendar
+import ./reports { DragReport, LoadReport, StallReport }
+import ./week { Week }
+import ./wing { Wing }
+
+// It isn't enough for one of each.
+pub const weekly_credits = 5
+
+pub type Credits = Int where 0 <= it <= 1000
+
+pub table Kind | price: Credits {
+  drag         | 1
+  stall        | 2
+  load         | 3
+}
+
+pub Kind is Json
+
+pub type Report = drag(DragReport) | stall(StallReport) | load(LoadReport)
+pub Report is Json
+
+// The report is worked out when the test is bought, and held back until it's due.
+pub type Test {
+  pub readonly id: Text,
+  pub readonly kind: Kind,
+  pub readonly price: Credits,
+  pub readonly shape: Wing,
+  pub readonly ready_at: Moment,
+  report: Report,
+}
+
+pub Test is store.Row
+
+pub fn Test.report_at(self, now: Moment) -> Report? {
+  claim (result is none) == (now < @ready_at)
+
+  if now >= @ready_at { @report } else { none }
+}
+
+// `granted` is saved so that a change to `weekly_credits` leaves earlier weeks as they were.
+pub type Account {
+  pub readonly granted: Credits,
+  pub readonly left: Credits,
+  pub readonly tests: List<Test>,
+}
+  // Every credit is either left or was spent on a test, so none is lost or overdrawn.
+  claim @left + @tests.sum(bought => bought.price) == @granted
+
+pub Account is store.Row
+
+pub fn Account.new() -> Account {
+  claim result.granted == 5 and result.left == 5
+
+  Account { granted: weekly_credits, left: weekly_credits, tests: [] }
+}
+
+pub type Refusal = too_late | too_few_credits
+
+pub fn Account.buy(edit self, id: Str, kind: Kind, shape: Wing, current: Week, now: Moment) {
+  claim if fails { identical(self, old self) }
+  claim if succeeds { @left == old @left - kind.price and @granted == old @granted }
+  claim if succeeds {
+    @tests.size == (old @tests).size + 1 and @tests.starts_with(old @tests)
+  }
+
+  claim succeeds
+    == (kind.price <= old @left
+      and current.is_open(now)
+      and calendar.next_morning(now) < current.closes_at)
+
+  // Nobody pays for a result that comes too late to change their entry.
+  claim if succeeds { @tests[@tests.size - 1].ready_at < current.closes_at }
+
+  ready_at = calendar.next_morning(now)
+  if not current.is_open(now) or ready_at >= current.closes_at { fail Refusal.too_late }
+  if kind.price > @left { fail Refusal.too_few_credits }
+
+  model = current.build(shape)
+  report: Report = match kind {
+    :drag => :drag(reports.drag_report(model))
+    :stall => :stall(reports.stall_report(model))
+    :load => :load(reports.load_report(model))
+  }
+
+  @left -= kind.price
+  @tests.push(Test { id, kind, price: kind.price, shape, ready_at, report })
+}
+
+// Whether this is `earlier` with some more tests bought.
+pub fn Account.follows(self, earlier: Account) -> Bool {
+  @granted == earlier.granted and @tests.first_items(earlier.tests.size) == earlier.tests
+}
