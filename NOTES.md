@@ -28,3 +28,4 @@
 - A saved wing can't be edited, only deleted. A team keeps at most 1,000.
 - A week that passes entirely while the server is down is skipped.
 - A test or an entry keeps its own copy of the wing, so deleting the wing doesn't affect it.
+- A team has one entry a week, and it doesn't carry over to the next.

@@ -47,3 +47,7 @@ pub fn Teammate.wing(self, state: State, id: Str) -> Wing {
 pub fn Teammate.account(self, state: State, friday: Date) -> Account {
   if state.accounts.get((friday, @team())) is some(stored) { @open(stored) } else { Account() }
 }
+
+pub fn Teammate.entry(self, state: State, friday: Date) -> Wing {
+  @open(error.found(state.entries.get((friday, @team()))))
+}

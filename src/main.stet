@@ -14,6 +14,7 @@ import server/saved_state
 import ./access
 import ./accounts
 import ./bookings
+import ./entries
 import ./friday
 import ./state { database, organizer_role }
 import ./teams
@@ -41,6 +42,7 @@ fn add_routes(edit router: http.Router<Text>) {
   wings.add_routes(edit router)
   weeks.add_routes(edit router)
   bookings.add_routes(edit router)
+  entries.add_routes(edit router)
   router.background(() => {
     jobs.when_due(database, state => state.weeks.times(it => it.closes), friday.close_week)
   })

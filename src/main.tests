@@ -63,6 +63,10 @@ fn save_wing(intern: TestClient, design: Wing) -> Text {
   intern.post("/wings", json.encode(design)).text_at("id")
 }
 
+fn enter(intern: TestClient, wing_id: Str, week_path: Str = this_week) -> Reply {
+  intern.put("{week_path}/entry", json.object().put("wing_id", wing_id).finish())
+}
+
 test "only an organizer makes teams, and no two have the same name" {
   with_server(() => {
     olga = log_in("olga")
@@ -227,6 +231,28 @@ test "no other team can tell that a test was bought" {
   })
 }
 
+test "an entry can be replaced or withdrawn until the deadline" {
+  with_server(() => {
+    (ann, bo) = (new_team("ann"), new_team("bo"))
+    (first, second) = (save_wing(ann, trainer("First")), save_wing(ann, trainer("Second")))
+    expect enter(bo, first).status() == 404
+    expect enter(ann, first).status() == 200
+    expect ann.delete("{this_week}/entry").status() == 204
+    expect ann.get("{this_week}/entry").status() == 404
+
+    wait_until("2027-03-05T15:59:50")
+    expect enter(ann, first).status() == 200 and enter(ann, second).status() == 200
+    wait(20s)
+    expect enter(ann, first).status() == 409 and ann.delete("{this_week}/entry").status() == 409
+    expect ann.get("{this_week}/entry").text_at("wing.name") == "Second"
+    expect bo.get("{this_week}/entry").status() == 404
+
+    // The weather is out now, so setting the clock back mustn't reopen the week.
+    scenarios.move_clock(-48h)
+    expect enter(ann, first).status() == 409 and buy(ann, first, "drag").status() == 409
+  })
+}
+
 test "an old session needs the password to delete the account" {
   with_server(() => {
     ann = sign_up("ann")
@@ -245,6 +271,7 @@ fn set_up_customer(name: Str) -> Customer {
   id = save_wing(intern, trainer("{name}'s wing"))
   _ = buy(intern, id, "drag")
   _ = buy(intern, id, "load")
+  _ = enter(intern, id)
   Customer {
     people: [intern],
     staff: [olga],

@@ -46,6 +46,7 @@ pub type State {
 
   // By Friday and team.
   pub accounts: store.Table<(Date, Text), Private<Account>> = store.Table(),
+  pub entries: store.Table<(Date, Text), Private<Wing>> = store.Table(),
 }
 
 pub State is store.Tables
@@ -60,7 +61,7 @@ pub fn State.team_name(self, id: Str) -> Text {
 // and stays.
 pub fn State.remove_member(edit self, edit tx: Tx, _member_id: Str) {
   // A new table won't compile until it's listed here.
-  State { teams: _, seats: _, weeks: _, wings: _, accounts: _ } = self
+  State { teams: _, seats: _, weeks: _, wings: _, accounts: _, entries: _ } = self
   @seats.remove(tx.user_id)
 }
 
@@ -71,7 +72,7 @@ pub State is saved_state.Stored {
   // saved.
   fn rules(before: State, after: State, edit tx: Tx) {
     // A new table won't compile until it's listed here.
-    State { teams, seats, weeks, wings, accounts } = after
+    State { teams, seats, weeks, wings, accounts, entries } = after
 
     by_organizer = teams.all_changes(before.teams, (_, _, _) => tx.role >= organizer_role)
     tx.guard_rule("only an organizer changes the teams", by_organizer)
@@ -117,6 +118,15 @@ pub State is saved_state.Stored {
     })
 
     tx.guard_rule("a test is never refunded or replaced", no_refunds)
+
+    own_entries = entries.all_changes(before.entries, ((friday, team), _, entry) => {
+      before.is_change_by(team, tx)
+        and belongs_to(entry, team)
+        and weeks.get(friday) is some(current)
+        and current.is_open(tx.now)
+    })
+
+    tx.guard_rule("only a team changes its entry, and only before the deadline", own_entries)
   }
 }
 

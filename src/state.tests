@@ -72,3 +72,14 @@ test "a test is never refunded or replaced" {
   expect not is_allowed("ann", state => put_account(edit state, [:drag, :drag]))
   expect not is_allowed("ann", state => state.accounts.remove((friday, "kites")))
 }
+
+fn enter(edit state: State, owner: Str = "kites") {
+  state.entries.put((friday, "kites"), Private(owner, trainer()))
+}
+
+test "only a team changes its entry, and only before the deadline" {
+  expect is_allowed("ann", state => enter(edit state), deadline - 1ms)
+  expect not is_allowed("ann", state => enter(edit state), deadline)
+  expect not is_allowed("ann", state => enter(edit state, owner: "owls"))
+  expect not is_allowed(each("bo", "olga", ""), state => enter(edit state))
+}

@@ -1,0 +1,52 @@
+// The routes for a team's entry in a week's flight.
+import error
+import json { Json }
+import time { Date }
+import server/http { Request, Response, SignedIn }
+import server/private_rows { Private }
+import server/verbs { Verbs }
+import ./access
+import ./state { database, State }
+import ./wing { Wing }
+
+pub fn add_routes(edit router: http.Router<Text>) {
+  router.read("GET /weeks/:friday/entry", show)
+  router.write("PUT /weeks/:friday/entry", enter)
+  router.write("DELETE /weeks/:friday/entry", withdraw)
+}
+
+data NewEntry is Json { wing_id: Text }
+data EntryResponse is Json { friday: Date, wing: Wing }
+
+fn show(caller: SignedIn<Text>, request: Request, friday: Date) -> EntryResponse {
+  database.read(request, state => {
+    EntryResponse { friday, wing: access.reader_for(state, caller).entry(state, friday) }
+  })
+}
+
+// This replaces any earlier entry.
+fn enter(caller: SignedIn<Text>, request: Request, friday: Date, new: NewEntry) -> Response {
+  database.write(request, caller, (state, tx) => {
+    teammate = access.writer_for(state, tx)
+    check_open(state, friday, tx.now)
+    wing = teammate.wing(state, new.wing_id)
+    state.entries.put((friday, teammate.team()), Private(teammate.team(), wing))
+    http.json_of(200, EntryResponse { friday, wing })
+  })
+}
+
+fn withdraw(caller: SignedIn<Text>, request: Request, friday: Date) -> Response {
+  database.write(request, caller, (state, tx) => {
+    teammate = access.writer_for(state, tx)
+    check_open(state, friday, tx.now)
+    _ = teammate.entry(state, friday)
+    state.entries.remove((friday, teammate.team()))
+    http.empty(204)
+  })
+}
+
+fn check_open(state: State, friday: Date, now: Moment) {
+  if not error.found(state.weeks.get(friday)).is_open(now) {
+    fail error.conflict("that week's entries have closed", code: "too_late")
+  }
+}
