@@ -1,14 +1,5 @@
 import ./materials { handbook }
-import ./samples { Sketch, hook, is_near, trainer, wasp, wing_of }
-
-const fair = Leg {
-  distance_km: 12,
-  headwind_m_s: 0,
-  sinking_air_m_s: 0.2,
-  gust_m_s: 6,
-  thermal_m_s: 3,
-  thermal_radius_m: 180,
-}
+import ./samples { Sketch, fair, hook, is_near, trainer, wasp, wing_of }
 
 fn time_for(shape: Wing, leg: Leg) -> F64 {
   flight = fly(shape, handbook, [leg])

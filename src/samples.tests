@@ -1,4 +1,5 @@
-// Wings for the tests.
+// Wings and weather for the tests.
+import ./weather { Leg }
 import ./wing { Degrees, Distance, Meters, Station, Twist, Width, Wing }
 
 // Each station is its distance from the root, its width and its twist.
@@ -42,3 +43,12 @@ pub fn wasp(name: Str = "Wasp") -> Wing {
 
 // Its outer half is twisted up, so that stalls in every thermal.
 pub fn hook(name: Str = "Hook") -> Wing { wing_of([(0, 1.4, 0), (4, 1.15, 0), (8, 0.5, 4)], name) }
+
+pub const fair = Leg {
+  distance_km: 12,
+  headwind_m_s: 0,
+  sinking_air_m_s: 0.2,
+  gust_m_s: 6,
+  thermal_m_s: 3,
+  thermal_radius_m: 180,
+}

@@ -1,0 +1,26 @@
+import ./materials { handbook }
+import ./pilot
+import ./samples { fair, hook, trainer, wasp }
+
+test "a clean flight has no faults, and names its biggest loss" {
+  page = write_up(pilot.fly(trainer(), handbook, [fair, fair]))
+  expect page.is_finished and page.faults.is_empty() and page.legs.map(line => line.leg) == [1, 2]
+  expect page.summary == "Finished in 1175.8 s. The wing lost most to circling: 271.6 s."
+}
+
+test "each stall is written up with its part of the span" {
+  page = write_up(pilot.fly(hook(), handbook, [fair, fair]))
+  expect page.faults.map(line => line.leg) == [1, 2]
+  expect page.faults[0].note
+    == "While circling, the wing stalled 6.99 m from the root, between stations 2 and 3. "
+      + "It needed a lift of 1.27, and had 1.23. That cost 89.9 m of height, and 62.0 s in all."
+}
+
+test "an overload is written up with its part of the span" {
+  page = write_up(pilot.fly(wasp(), handbook, [fair]))
+  expect not page.is_finished and page.faults.size == 1
+  expect page.summary == "Overloaded 3.00 m from the root, and landed on leg 1."
+  expect page.faults[0].note
+    == "While gliding, the wing was overloaded 3.00 m from the root, between stations 3 and 4. "
+      + "It met 2.46 g, and could take 0.69. The pilot had to land."
+}
