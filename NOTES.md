@@ -26,6 +26,7 @@
 - An intern is on one team at most, and seating them on another moves them. The team keeps its work.
 - Team names are unique, ignoring case. There are at most 500 teams, and a team is never removed.
 - A saved wing can't be edited, only deleted. A team keeps at most 1,000.
-- A week that passes entirely while the server is down is skipped.
+- If the server is down at a deadline, the entries fly when it starts. A week that passes entirely
+  while it's down is skipped.
 - A test or an entry keeps its own copy of the wing, so deleting the wing doesn't affect it.
 - A team has one entry a week, and it doesn't carry over to the next.

@@ -4,8 +4,10 @@ import time { Date }
 import server/http
 import server/private_rows { Private, Reader }
 import server/saved_state { Tx }
+import ./flight_log { Flight }
 import ./state { State }
 import ./tunnel { Account }
+import ./week { Week }
 import ./wing { Wing }
 
 // An intern, acting for the team that they're on now.
@@ -50,4 +52,17 @@ pub fn Teammate.account(self, state: State, friday: Date) -> Account {
 
 pub fn Teammate.entry(self, state: State, friday: Date) -> Wing {
   @open(error.found(state.entries.get((friday, @team()))))
+}
+
+pub fn Teammate.flight(self, state: State, friday: Date) -> Flight {
+  @open(error.found(state.flights.get((friday, @team()))))
+}
+
+// Friday's job acts for no team. It gets each flight back still private, and never sees the wing.
+pub fn fly_entry(closed: Week, entry: Private<Wing>) -> Private<Flight> {
+  require closed.is_closed
+  claim result.owner == entry.owner
+
+  shape = entry.read(private_rows.read_as(entry.owner)) else panic("an owner can read its row")
+  Private(entry.owner, closed.fly(shape))
 }

@@ -1,4 +1,4 @@
-// The routes for a team's entry in a week's flight.
+// The routes for a team's entry in a week's flight, and for its log afterward.
 import error
 import json { Json }
 import time { Date }
@@ -6,6 +6,7 @@ import server/http { Request, Response, SignedIn }
 import server/private_rows { Private }
 import server/verbs { Verbs }
 import ./access
+import ./logbook
 import ./state { database, State }
 import ./wing { Wing }
 
@@ -13,6 +14,7 @@ pub fn add_routes(edit router: http.Router<Text>) {
   router.read("GET /weeks/:friday/entry", show)
   router.write("PUT /weeks/:friday/entry", enter)
   router.write("DELETE /weeks/:friday/entry", withdraw)
+  router.read("GET /weeks/:friday/log", show_log)
 }
 
 data NewEntry is Json { wing_id: Text }
@@ -49,4 +51,10 @@ fn check_open(state: State, friday: Date, now: Moment) {
   if not error.found(state.weeks.get(friday)).is_open(now) {
     fail error.conflict("that week's entries have closed", code: "too_late")
   }
+}
+
+fn show_log(caller: SignedIn<Text>, request: Request, friday: Date) -> logbook.Page {
+  database.read(request, state => {
+    logbook.write_up(access.reader_for(state, caller).flight(state, friday))
+  })
 }

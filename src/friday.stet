@@ -1,6 +1,7 @@
 // What happens at each week's deadline.
 import time { Date }
 import server/saved_state { Tx }
+import ./access
 import ./calendar
 import ./state { State }
 import ./week { Week }
@@ -14,9 +15,14 @@ pub fn open_week(edit state: State, now: Moment) {
   }
 }
 
+// This is one change, so either every entry has flown or none has, whenever the server stops.
 pub fn close_week(edit state: State, edit tx: Tx, friday: Date) {
   var due = state.weeks.get(friday) else panic("a week that's due is there")
   due.close()
+  for ((_, team), entry) in state.entries.all().under(friday).to_list() {
+    state.flights.insert((friday, team), access.fly_entry(due, entry))
+  }
+
   state.weeks.put(friday, due)
   open_week(edit state, tx.now)
 }

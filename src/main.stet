@@ -23,15 +23,18 @@ import ./week { Week }
 import ./weeks
 import ./wings
 
-// A team's rows can only be read for someone who's on that team now, or by the rules.
+// A team's rows can only be read for someone who's on that team now, by Friday's job, or by the
+// rules.
 claim never uses private_rows.read_as except [
   access.reader_for,
   access.writer_for,
+  access.fly_entry,
   state.State.rules,
 ]
 
 // A closed week shows its weather, so no route may close one, even a copy.
 claim never uses Week.close except [friday.close_week]
+claim never uses access.fly_entry except [friday.close_week]
 
 // Only a test that's paid for is built from the week's real materials.
 claim never uses Week.build except [tunnel.Account.buy]

@@ -7,7 +7,11 @@ import server/access_test { Customer }
 import server/request_search
 import server/scenarios { Reply, TestClient, anonymous, as_user, day, kill, start, wait }
 import server/two_worlds
-import ./samples { trainer }
+import ./logbook
+import ./materials { Materials }
+import ./pilot
+import ./samples { hook, trainer, wasp }
+import ./weather { Leg }
 import ./wing { Wing }
 
 with scenarios
@@ -65,6 +69,12 @@ fn save_wing(intern: TestClient, design: Wing) -> Text {
 
 fn enter(intern: TestClient, wing_id: Str, week_path: Str = this_week) -> Reply {
   intern.put("{week_path}/entry", json.object().put("wing_id", wing_id).finish())
+}
+
+fn team_flying(name: Str, design: Wing) -> TestClient {
+  intern = new_team(name)
+  expect enter(intern, save_wing(intern, design)).status() == 200
+  intern
 }
 
 test "only an organizer makes teams, and no two have the same name" {
@@ -250,6 +260,65 @@ test "an entry can be replaced or withdrawn until the deadline" {
     // The weather is out now, so setting the clock back mustn't reopen the week.
     scenarios.move_clock(-48h)
     expect enter(ann, first).status() == 409 and buy(ann, first, "drag").status() == 409
+  })
+}
+
+// Flies the wing again, through the course and with the materials that the week has revealed.
+fn expected_log(intern: TestClient, design: Wing) -> Text {
+  flown = intern.get(this_week)
+  batch = json.decode<Materials>(flown.json_at("materials"))
+  course = json.decode<List<Leg>>(flown.json_at("course"))
+  json.encode(logbook.write_up(pilot.fly(design, batch, course)))
+}
+
+test "on Friday every entry flies through the course that's revealed" {
+  with_server(() => {
+    designs = [trainer(), hook(), wasp()]
+    interns = designs.map(design => team_flying(design.name.lower_ascii(), design))
+    absent = new_team("absent")
+    expect interns[0].get("{this_week}/log").status() == 404
+
+    wait_until("2027-03-05T16:00:10")
+    for i, intern in interns {
+      expect intern.get("{this_week}/log").body == expected_log(absent, designs[i])
+    }
+
+    expect interns[2].get("{this_week}/log").json_at("faults.0.part.worst_at_m") == "3.00"
+    expect absent.get("{this_week}/log").status() == 404
+  })
+}
+
+test "a flight that's missed while the server is down is made when it starts" {
+  with_server(() => {
+    _ = team_flying("ann", trainer())
+    kill()
+    wait(15 * day)
+    start([])
+    wait(10s)
+    again = log_in("ann")
+    expect again.get("{this_week}/log").body == expected_log(again, trainer())
+    expect again.get("/weeks").int_at("weeks.size") == 2
+    expect again.get("/weeks").text_at("weeks.0.friday") == "2027-03-19"
+  })
+}
+
+test "whatever fails around the deadline, the wing that flies is the last one accepted" {
+  with_server(() => {
+    (ann, bo) = (team_flying("ann", trainer()), team_flying("bo", trainer()))
+    late = save_wing(ann, hook())
+    wait_until("2027-03-05T15:59:59.999")
+    reply = simulate(() => {
+      sent = enter(ann, late)
+      wait(1s)
+      sent
+    })
+
+    wait(2m)
+    entered = json.decode<Wing>(ann.get("{this_week}/entry").json_at("wing"))
+    if reply.end is :status(200) { expect entered == hook() }
+    if reply.end is :status(409) { expect entered == trainer() }
+    expect ann.get("{this_week}/log").body == expected_log(ann, entered)
+    expect bo.get("{this_week}/log").body == expected_log(bo, trainer())
   })
 }
 

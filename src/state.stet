@@ -4,6 +4,7 @@ import unicode
 import server/private_rows { Private }
 import server/saved_state { Tx }
 import server/store
+import ./flight_log { Flight }
 import ./names { Name }
 import ./tunnel { Account }
 import ./week { Week }
@@ -47,6 +48,7 @@ pub type State {
   // By Friday and team.
   pub accounts: store.Table<(Date, Text), Private<Account>> = store.Table(),
   pub entries: store.Table<(Date, Text), Private<Wing>> = store.Table(),
+  pub flights: store.Table<(Date, Text), Private<Flight>> = store.Table(),
 }
 
 pub State is store.Tables
@@ -61,7 +63,7 @@ pub fn State.team_name(self, id: Str) -> Text {
 // and stays.
 pub fn State.remove_member(edit self, edit tx: Tx, _member_id: Str) {
   // A new table won't compile until it's listed here.
-  State { teams: _, seats: _, weeks: _, wings: _, accounts: _, entries: _ } = self
+  State { teams: _, seats: _, weeks: _, wings: _, accounts: _, entries: _, flights: _ } = self
   @seats.remove(tx.user_id)
 }
 
@@ -72,7 +74,7 @@ pub State is saved_state.Stored {
   // saved.
   fn rules(before: State, after: State, edit tx: Tx) {
     // A new table won't compile until it's listed here.
-    State { teams, seats, weeks, wings, accounts, entries } = after
+    State { teams, seats, weeks, wings, accounts, entries, flights } = after
 
     by_organizer = teams.all_changes(before.teams, (_, _, _) => tx.role >= organizer_role)
     tx.guard_rule("only an organizer changes the teams", by_organizer)
@@ -127,6 +129,25 @@ pub State is saved_state.Stored {
     })
 
     tx.guard_rule("only a team changes its entry, and only before the deadline", own_entries)
+
+    same_air = flights.all_changes(before.flights, ((friday, team), old_row, new_row) => {
+      reader = private_rows.read_as(team)
+      old_row is none
+        and weeks.get(friday) is some(closed)
+        and closed.is_closed
+        and entries.get((friday, team)) is some(entry)
+        and entry.read(reader) is some(shape)
+        and new_row == some(Private(team, closed.fly(shape)))
+    })
+
+    tx.guard_rule("a flight is its entry's, through its week's air, and never changes", same_air)
+
+    all_flown = weeks.all_changes(before.weeks, (friday, _, new_week) => {
+      new_week?.is_closed != some(true)
+        or flights.count_under(friday) == entries.count_under(friday)
+    })
+
+    tx.guard_rule("a week closes only when every entry has flown", all_flown)
   }
 }
 

@@ -1,7 +1,7 @@
 // These tests break each rule in `State.rules` on purpose. The routes never do, so nothing else
 // would notice if a rule were weakened or removed.
 
-import ./samples { trainer }
+import ./samples { hook, trainer }
 import ./tunnel { Kind }
 
 const friday = Date { year: 2027, month: 3, day: 5 }
@@ -10,19 +10,27 @@ const monday = deadline - 100h
 
 // Returns whether the rules let `user_id` make this edit. Olga is the organizer, Ann is on the
 // team "kites", and Bo is on "owls".
-fn is_allowed(user_id: Str, make_edit: fn(edit State), now: Moment = monday) -> Bool {
+fn is_allowed(
+  user_id: Str,
+  make_edit: fn(edit State),
+  now: Moment = monday,
+  set_up: fn(edit State) = leave_alone,
+) -> Bool {
   var before = State {}
   before.seats.put("ann", "kites")
   before.seats.put("bo", "owls")
   before.wings.put(("kites", "1"), Private("kites", trainer()))
   before.weeks.put(friday, Week.draw(deadline))
   before.accounts.put((friday, "kites"), Private("kites", account_with([:stall], before)))
+  set_up(edit before)
   role = if user_id == "olga" { organizer_role } else { 0 }
   var after = copy before, tx = saved_state.fake_tx(user_id, now, role)
   make_edit(edit after)
   saved_state.run_rules(before, after, edit tx)
   tx.broken_rule is none
 }
+
+fn leave_alone(edit _state: State) {}
 
 fn account_with(kinds: [Kind], state: State) -> Account {
   current = state.weeks.get(friday) else panic("the week is open")
@@ -82,4 +90,35 @@ test "only a team changes its entry, and only before the deadline" {
   expect not is_allowed("ann", state => enter(edit state), deadline)
   expect not is_allowed("ann", state => enter(edit state, owner: "owls"))
   expect not is_allowed(each("bo", "olga", ""), state => enter(edit state))
+}
+
+// Closes the week, and saves this wing's flight as that of "kites".
+fn fly(edit state: State, shape: Wing, air: Week? = none) {
+  close(edit state)
+  closed = air else state.weeks.get(friday) else panic("the week is there")
+  state.flights.put((friday, "kites"), Private("kites", closed.fly(shape)))
+}
+
+fn is_allowed_once_entered(make_edit: fn(edit State)) -> Bool {
+  is_allowed("", make_edit, deadline, state => enter(edit state))
+}
+
+test "a flight is its entry's, through its week's air" {
+  var other_air = Week.draw(deadline)
+  other_air.close()
+  expect is_allowed_once_entered(state => fly(edit state, trainer()))
+  expect not is_allowed_once_entered(state => fly(edit state, hook()))
+  expect not is_allowed_once_entered(state => fly(edit state, trainer(), other_air))
+  expect not is_allowed("", state => fly(edit state, trainer()), deadline)
+}
+
+test "a flight never changes" {
+  expect not is_allowed("", state => state.flights.remove((friday, "kites")), deadline, state => {
+    enter(edit state)
+    fly(edit state, trainer())
+  })
+}
+
+test "a week closes only when every entry has flown" {
+  expect not is_allowed_once_entered(state => close(edit state))
 }

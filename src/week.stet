@@ -1,8 +1,10 @@
 // One week of the league. Its weather and materials are drawn when it opens, and are private to
 // this module until it closes.
 import server/store
+import ./flight_log { Flight }
 import ./glider { Glider }
 import ./materials { Materials }
+import ./pilot
 import ./weather { Leg, Outline, Weather }
 import ./wing { Wing }
 
@@ -28,6 +30,13 @@ pub fn Week.close(edit self) { @is_closed = true }
 
 // Builds a wing from this week's materials, which its figures give away. It's for the tunnel alone.
 pub fn Week.build(self, shape: Wing) -> Glider { Glider(shape, @batch) }
+
+// Only a closed week can be flown, or a trial flight would give its weather away.
+pub fn Week.fly(self, shape: Wing) -> Flight {
+  require @is_closed
+
+  pilot.fly(shape, @batch, @air.legs)
+}
 
 pub data Revealed { course: List<Leg>, batch: Materials }
 
