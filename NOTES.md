@@ -30,3 +30,4 @@
   while it's down is skipped.
 - A test or an entry keeps its own copy of the wing, so deleting the wing doesn't affect it.
 - A team has one entry a week, and it doesn't carry over to the next.
+- Every member can see each team's time for each leg once a week is flown. Wings stay private for good.

@@ -5,6 +5,7 @@ import server/http
 import server/private_rows { Private, Reader }
 import server/saved_state { Tx }
 import ./flight_log { Flight }
+import ./scoring { Run }
 import ./state { State }
 import ./tunnel { Account }
 import ./week { Week }
@@ -58,11 +59,12 @@ pub fn Teammate.flight(self, state: State, friday: Date) -> Flight {
   @open(error.found(state.flights.get((friday, @team()))))
 }
 
-// Friday's job acts for no team. It gets each flight back still private, and never sees the wing.
-pub fn fly_entry(closed: Week, entry: Private<Wing>) -> Private<Flight> {
+// Friday's job acts for no team. It never sees the wing, and of the flight only what's public.
+pub fn fly_entry(closed: Week, entry: Private<Wing>) -> (Private<Flight>, Run) {
   require closed.is_closed
-  claim result.owner == entry.owner
+  claim result.0.owner == entry.owner
 
   shape = entry.read(private_rows.read_as(entry.owner)) else panic("an owner can read its row")
-  Private(entry.owner, closed.fly(shape))
+  flight = closed.fly(shape)
+  (Private(entry.owner, flight), Run(flight))
 }

@@ -1,5 +1,6 @@
 // The routes for a team's entry in a week's flight, and for its log afterward.
 import error
+import format
 import json { Json }
 import time { Date }
 import server/http { Request, Response, SignedIn }
@@ -7,6 +8,7 @@ import server/private_rows { Private }
 import server/verbs { Verbs }
 import ./access
 import ./logbook
+import ./standings { Standing }
 import ./state { database, State }
 import ./wing { Wing }
 
@@ -53,8 +55,14 @@ fn check_open(state: State, friday: Date, now: Moment) {
   }
 }
 
-fn show_log(caller: SignedIn<Text>, request: Request, friday: Date) -> logbook.Page {
+data LogResponse is Json { page: format.Flat<logbook.Page>, standing: Standing }
+
+fn show_log(caller: SignedIn<Text>, request: Request, friday: Date) -> LogResponse {
   database.read(request, state => {
-    logbook.write_up(access.reader_for(state, caller).flight(state, friday))
+    teammate = access.reader_for(state, caller)
+    page = logbook.write_up(teammate.flight(state, friday))
+    field = standings.of_week(state, friday)
+    standing = field.get(teammate.team()) else panic("each flight is in the standings")
+    LogResponse { page: format.Flat(page), standing }
   })
 }

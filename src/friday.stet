@@ -20,7 +20,9 @@ pub fn close_week(edit state: State, edit tx: Tx, friday: Date) {
   var due = state.weeks.get(friday) else panic("a week that's due is there")
   due.close()
   for ((_, team), entry) in state.entries.all().under(friday).to_list() {
-    state.flights.insert((friday, team), access.fly_entry(due, entry))
+    (flight, run) = access.fly_entry(due, entry)
+    state.flights.insert((friday, team), flight)
+    state.runs.insert((friday, team), run)
   }
 
   state.weeks.put(friday, due)

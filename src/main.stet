@@ -16,6 +16,7 @@ import ./accounts
 import ./bookings
 import ./entries
 import ./friday
+import ./standings
 import ./state { database, organizer_role }
 import ./teams
 import ./tunnel
@@ -46,6 +47,7 @@ fn add_routes(edit router: http.Router<Text>) {
   weeks.add_routes(edit router)
   bookings.add_routes(edit router)
   entries.add_routes(edit router)
+  standings.add_routes(edit router)
   router.background(() => {
     jobs.when_due(database, state => state.weeks.times(it => it.closes), friday.close_week)
   })

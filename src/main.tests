@@ -230,6 +230,7 @@ test "an intern who changes teams leaves the old team's tests behind" {
 }
 
 test "no other team can tell that a test was bought" {
+  set_time_limit(5m)
   two_worlds.run(with_server, worlds => {
     (ann, bo) = (new_team("ann"), new_team("bo"))
     id = save_wing(ann, trainer())
@@ -237,7 +238,7 @@ test "no other team can tell that a test was bought" {
 
     // With a wing to analyze, the search for requests outgrows the test runner's memory.
     _ = ann.delete("/wings/{id}")
-    wait(day)
+    wait(day, jumps: 4)
   })
 }
 
@@ -264,11 +265,12 @@ test "an entry can be replaced or withdrawn until the deadline" {
 }
 
 // Flies the wing again, through the course and with the materials that the week has revealed.
-fn expected_log(intern: TestClient, design: Wing) -> Text {
+fn has_true_log(intern: TestClient, design: Wing) -> Bool {
   flown = intern.get(this_week)
   batch = json.decode<Materials>(flown.json_at("materials"))
   course = json.decode<List<Leg>>(flown.json_at("course"))
-  json.encode(logbook.write_up(pilot.fly(design, batch, course)))
+  logged = json.decode<logbook.Page>(intern.get("{this_week}/log").body)
+  logged == logbook.write_up(pilot.fly(design, batch, course))
 }
 
 test "on Friday every entry flies through the course that's revealed" {
@@ -279,9 +281,7 @@ test "on Friday every entry flies through the course that's revealed" {
     expect interns[0].get("{this_week}/log").status() == 404
 
     wait_until("2027-03-05T16:00:10")
-    for i, intern in interns {
-      expect intern.get("{this_week}/log").body == expected_log(absent, designs[i])
-    }
+    for i, intern in interns { expect has_true_log(intern, designs[i]) }
 
     expect interns[2].get("{this_week}/log").json_at("faults.0.part.worst_at_m") == "3.00"
     expect absent.get("{this_week}/log").status() == 404
@@ -296,7 +296,7 @@ test "a flight that's missed while the server is down is made when it starts" {
     start([])
     wait(10s)
     again = log_in("ann")
-    expect again.get("{this_week}/log").body == expected_log(again, trainer())
+    expect has_true_log(again, trainer())
     expect again.get("/weeks").int_at("weeks.size") == 2
     expect again.get("/weeks").text_at("weeks.0.friday") == "2027-03-19"
   })
@@ -317,8 +317,31 @@ test "whatever fails around the deadline, the wing that flies is the last one ac
     entered = json.decode<Wing>(ann.get("{this_week}/entry").json_at("wing"))
     if reply.end is :status(200) { expect entered == hook() }
     if reply.end is :status(409) { expect entered == trainer() }
-    expect ann.get("{this_week}/log").body == expected_log(ann, entered)
-    expect bo.get("{this_week}/log").body == expected_log(bo, trainer())
+    expect has_true_log(ann, entered)
+    expect has_true_log(bo, trainer())
+  })
+}
+
+test "the standings rank each Friday, and the league adds them up" {
+  with_server(() => {
+    (ann, bo) = (team_flying("ann", wasp()), team_flying("bo", trainer()))
+    expect ann.get("{this_week}/standings").status() == 404
+    wait_until("2027-03-05T16:00:10")
+    first = ann.get("{this_week}/standings")
+    expect first.text_at("standings.0.team") == "bo" and first.int_at("standings.0.points") == 1000
+    expect first.json_at("standings.0.time_s") == bo.get("{this_week}/log").json_at("time_s")
+    expect first.json_at("standings.1") == ann.get("{this_week}/log").json_at("standing")
+    expect first.int_at("standings.1.points") == 0 and not first.contains("Wasp")
+
+    for intern in [ann, bo] {
+      _ = enter(intern, save_wing(intern, trainer()), "/weeks/2027-03-12")
+    }
+
+    wait_until("2027-03-12T16:00:10")
+    expect ann.get("/weeks/2027-03-12/standings").int_at("standings.1.place") == 1
+    expect ann.get("{this_week}/standings").body == first.body
+    expect ann.get("/league").json_at("teams")
+      == `[{"place":1,"team":"bo","points":2000,"flights":2},{"place":2,"team":"ann","points":1000,"flights":2}]`
   })
 }
 
@@ -331,6 +354,10 @@ test "an old session needs the password to delete the account" {
   })
 }
 
+fn open_week(intern: TestClient) -> Text {
+  "/weeks/{intern.get("/weeks").text_at("weeks.0.friday")}"
+}
+
 // Creates one team. The tests that use this find each route by themselves.
 fn set_up_customer(name: Str) -> Customer {
   (olga, intern, spare) = (log_in("olga"), new_team(name), sign_up("{name}2"))
@@ -338,9 +365,14 @@ fn set_up_customer(name: Str) -> Customer {
   _ = olga.put(seat, "")
   _ = intern.post("/analysis", json.encode(trainer()))
   id = save_wing(intern, trainer("{name}'s wing"))
-  _ = buy(intern, id, "drag")
-  _ = buy(intern, id, "load")
-  _ = enter(intern, id)
+
+  // One week is flown, and the next is left open.
+  _ = enter(intern, id, open_week(intern))
+  _ = buy(intern, id, "load", open_week(intern))
+  wait(7 * day, jumps: 4)
+  _ = enter(intern, id, open_week(intern))
+  for kind in ["drag", "stall"] { _ = buy(intern, id, kind, open_week(intern)) }
+
   Customer {
     people: [intern],
     staff: [olga],
@@ -352,12 +384,18 @@ fn set_up_customer(name: Str) -> Customer {
 test "each route keeps teams apart" {
   set_time_limit(5m)
   access_test.run(with_server, set_up_customer, [
+    :shared_input("/weeks/*", "friday"),  // A week is everyone's.
     :shared("GET /weeks"),
     :shared("GET /weeks/:friday"),
+    :shared("GET /weeks/:friday/standings"),
+    :shared("GET /league"),
+    :outlives_removal("GET /weeks/:friday"),  // These need an account, but no team.
+    :outlives_removal("GET /weeks/:friday/standings"),
   ])
 }
 
 // This fails if a request breaks a rule in state.stet, causes a panic or gets a 500.
 test "no sequence of requests breaks a rule" (seed: request_search.Seed) {
+  set_time_limit(5m)
   request_search.run(with_server, seed, set_up_customer)
 }

@@ -6,6 +6,7 @@ import server/saved_state { Tx }
 import server/store
 import ./flight_log { Flight }
 import ./names { Name }
+import ./scoring { Run }
 import ./tunnel { Account }
 import ./week { Week }
 import ./wing { Wing }
@@ -49,6 +50,7 @@ pub type State {
   pub accounts: store.Table<(Date, Text), Private<Account>> = store.Table(),
   pub entries: store.Table<(Date, Text), Private<Wing>> = store.Table(),
   pub flights: store.Table<(Date, Text), Private<Flight>> = store.Table(),
+  pub runs: store.Table<(Date, Text), Run> = store.Table(),
 }
 
 pub State is store.Tables
@@ -63,7 +65,8 @@ pub fn State.team_name(self, id: Str) -> Text {
 // and stays.
 pub fn State.remove_member(edit self, edit tx: Tx, _member_id: Str) {
   // A new table won't compile until it's listed here.
-  State { teams: _, seats: _, weeks: _, wings: _, accounts: _, entries: _, flights: _ } = self
+  State { teams: _, seats: _, weeks: _, wings: _, accounts: _, entries: _, flights: _, runs: _ } =
+    self
   @seats.remove(tx.user_id)
 }
 
@@ -74,7 +77,7 @@ pub State is saved_state.Stored {
   // saved.
   fn rules(before: State, after: State, edit tx: Tx) {
     // A new table won't compile until it's listed here.
-    State { teams, seats, weeks, wings, accounts, entries, flights } = after
+    State { teams, seats, weeks, wings, accounts, entries, flights, runs } = after
 
     by_organizer = teams.all_changes(before.teams, (_, _, _) => tx.role >= organizer_role)
     tx.guard_rule("only an organizer changes the teams", by_organizer)
@@ -142,9 +145,16 @@ pub State is saved_state.Stored {
 
     tx.guard_rule("a flight is its entry's, through its week's air, and never changes", same_air)
 
+    true_runs = runs.all_changes(before.runs, ((friday, team), _, run) => {
+      flights.get((friday, team)) is some(row)
+        and row.read(private_rows.read_as(team)) is some(flight)
+        and run == some(Run(flight))
+    })
+
+    tx.guard_rule("the standings have each flight's own times", true_runs)
+
     all_flown = weeks.all_changes(before.weeks, (friday, _, new_week) => {
-      new_week?.is_closed != some(true)
-        or flights.count_under(friday) == entries.count_under(friday)
+      new_week?.is_closed != some(true) or runs.count_under(friday) == entries.count_under(friday)
     })
 
     tx.guard_rule("a week closes only when every entry has flown", all_flown)

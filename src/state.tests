@@ -97,6 +97,7 @@ fn fly(edit state: State, shape: Wing, air: Week? = none) {
   close(edit state)
   closed = air else state.weeks.get(friday) else panic("the week is there")
   state.flights.put((friday, "kites"), Private("kites", closed.fly(shape)))
+  state.runs.put((friday, "kites"), Run(closed.fly(shape)))
 }
 
 fn is_allowed_once_entered(make_edit: fn(edit State)) -> Bool {
@@ -121,4 +122,11 @@ test "a flight never changes" {
 
 test "a week closes only when every entry has flown" {
   expect not is_allowed_once_entered(state => close(edit state))
+}
+
+test "the standings have each flight's own times" {
+  expect not is_allowed_once_entered(state => {
+    fly(edit state, trainer())
+    state.runs.put((friday, "kites"), Run { splits: [1] })
+  })
 }
