@@ -55,13 +55,38 @@ pub fn Causes.total(self) -> Seconds {
     + @stalls
 }
 
-pub fn Flight.time(self) -> Seconds { @legs.sum(leg => leg.causes.total()) }
+// The claims' own total, in tenths of a second.
+pub spec fn exact_total(causes: Causes) -> Int {
+  Causes {
+    cruising,
+    wind,
+    induced_drag,
+    profile_drag,
+    fuselage_drag,
+    sinking_air,
+    circling,
+    stalls,
+  } = causes
+
+  cruising.units
+    + wind.units
+    + induced_drag.units
+    + profile_drag.units
+    + fuselage_drag.units
+    + sinking_air.units
+    + circling.units
+    + stalls.units
+}
+
+pub fn Flight.time(self) -> Seconds { @causes().total() }
 
 pub fn Flight.causes(self) -> Causes {
-  claim result.total() == @time()
+  claim exact_total(result) == @legs.sum(leg => exact_total(leg.causes))
 
   var all = Causes {}
-  for leg in @legs {
+  for done, leg in @legs {
+    invariant exact_total(all) == @legs[..done].sum(flown => exact_total(flown.causes))
+
     all.cruising += leg.causes.cruising
     all.wind += leg.causes.wind
     all.induced_drag += leg.causes.induced_drag

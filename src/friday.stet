@@ -18,6 +18,8 @@ pub fn open_week(edit state: State, now: Moment) {
 // This is one change, so either every entry has flown or none has, whenever the server stops.
 pub fn close_week(edit state: State, edit tx: Tx, friday: Date) {
   var due = state.weeks.get(friday) else panic("a week that's due is there")
+  if tx.now < due.closes_at { panic("a week is closed only once it's due") }
+
   due.close()
   for ((_, team), entry) in state.entries.all().under(friday).to_list() {
     (flight, run) = access.fly_entry(due, entry)

@@ -1,7 +1,7 @@
 // A flight log as its team reads it.
 import json { Json }
 import ./figures { Hundredths }
-import ./flight_log { Causes, Climb, Fault, Flight, Glide, Phase, Seconds }
+import ./flight_log { Causes, Climb, Fault, Flight, Glide, Phase, Seconds, exact_total }
 import ./wing { Part }
 
 pub data Page is Json {
@@ -35,9 +35,10 @@ pub data FaultLine is Json {
 
 pub fn write_up(flight: Flight) -> Page {
   // The causes add up to the time, for the flight and for each leg, and so do the legs.
-  claim result.time_by_cause_s.total() == result.time_s
-  claim every line in result.legs { line.time_by_cause_s.total() == line.time_s }
-  claim result.legs.sum(line => line.time_s) == result.time_s
+  claim exact_total(result.time_by_cause_s) == result.time_s.units
+  claim every line in result.legs { exact_total(line.time_by_cause_s) == line.time_s.units }
+  claim result.legs.sum(line => line.time_s.units) == result.time_s.units
+  claim result.faults == list_faults(flight)
 
   var legs = List<LegLine>()
   for i, flown in flight.legs {

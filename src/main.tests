@@ -371,6 +371,9 @@ fn set_up_customer(name: Str) -> Customer {
   _ = buy(intern, id, "load", open_week(intern))
   wait(7 * day, jumps: 4)
   _ = enter(intern, id, open_week(intern))
+  _ = intern.delete("{open_week(intern)}/entry")
+  _ = enter(intern, id, open_week(intern))
+  _ = sign_up("{name}3").delete("/me")
   for kind in ["drag", "stall"] { _ = buy(intern, id, kind, open_week(intern)) }
 
   Customer {

@@ -80,19 +80,23 @@ pub State is saved_state.Stored {
     State { teams, seats, weeks, wings, accounts, entries, flights, runs } = after
 
     by_organizer = teams.all_changes(before.teams, (_, _, _) => tx.role >= organizer_role)
-    tx.guard_rule("only an organizer changes the teams", by_organizer)
+    kept_by_organizer = tx.keeps_rule("only an organizer changes the teams", by_organizer)
+    proved require kept_by_organizer
 
     seated_by_organizer = seats.all_changes(before.seats, (member, _, team) => {
       tx.role >= organizer_role or (member == tx.user_id and team is none)
     })
 
-    tx.guard_rule("only an organizer puts someone on a team", seated_by_organizer)
+    kept_seated_by_organizer =
+      tx.keeps_rule("only an organizer puts someone on a team", seated_by_organizer)
+    proved require kept_seated_by_organizer
 
     own_wings = wings.all_changes(before.wings, ((team, _), _, wing) => {
       before.is_change_by(team, tx) and belongs_to(wing, team)
     })
 
-    tx.guard_rule("only a team changes its wings", own_wings)
+    kept_own_wings = tx.keeps_rule("only a team changes its wings", own_wings)
+    proved require kept_own_wings
 
     weeks_only_close = weeks.all_changes(before.weeks, (_, old_week, new_week) => {
       new_week is some(later)
@@ -103,13 +107,16 @@ pub State is saved_state.Stored {
         }
     })
 
-    tx.guard_rule("a week keeps its weather, and closes only at its deadline", weeks_only_close)
+    kept_weeks_only_close =
+      tx.keeps_rule("a week keeps its weather, and closes only at its deadline", weeks_only_close)
+    proved require kept_weeks_only_close
 
     own_accounts = accounts.all_changes(before.accounts, ((_, team), _, account) => {
       before.is_change_by(team, tx) and belongs_to(account, team)
     })
 
-    tx.guard_rule("only a team spends its credits", own_accounts)
+    kept_own_accounts = tx.keeps_rule("only a team spends its credits", own_accounts)
+    proved require kept_own_accounts
 
     no_refunds = accounts.all_changes(before.accounts, ((_, team), old_row, new_row) => {
       reader = private_rows.read_as(team)
@@ -122,7 +129,8 @@ pub State is saved_state.Stored {
       new_row is some(row) and row.read(reader) is some(later) and later.follows(earlier)
     })
 
-    tx.guard_rule("a test is never refunded or replaced", no_refunds)
+    kept_no_refunds = tx.keeps_rule("a test is never refunded or replaced", no_refunds)
+    proved require kept_no_refunds
 
     own_entries = entries.all_changes(before.entries, ((friday, team), _, entry) => {
       before.is_change_by(team, tx)
@@ -131,8 +139,11 @@ pub State is saved_state.Stored {
         and current.is_open(tx.now)
     })
 
-    tx.guard_rule("only a team changes its entry, and only before the deadline", own_entries)
+    kept_own_entries =
+      tx.keeps_rule("only a team changes its entry, and only before the deadline", own_entries)
+    proved require kept_own_entries
 
+    // This rule and the next two are only checked, at every change. The others are proved too.
     same_air = flights.all_changes(before.flights, ((friday, team), old_row, new_row) => {
       reader = private_rows.read_as(team)
       old_row is none

@@ -79,6 +79,7 @@ fn one_of(choices: [(Str, Tenths, Tenths)]) -> Outlook {
 fn Outlook.draw(self) -> Tenths { between(@from, @to) }
 
 fn between(from: Tenths, to: Tenths) -> Tenths {
+  require from <= to
   claim from <= result <= to
 
   from + Tenths.units(Random.below((to - from).units + 1))

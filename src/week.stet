@@ -24,7 +24,12 @@ pub fn Week.draw(closes_at: Moment) -> Week {
 pub fn Week.outline(self) -> Outline { @air.outline }
 
 // Both are tested, since the flights can run late, and the clock can be set back after them.
-pub fn Week.is_open(self, now: Moment) -> Bool { not @is_closed and now < @closes_at }
+pub fn Week.is_open(self, now: Moment) -> Bool {
+  // Nobody acts on weather that's been revealed, or after the deadline.
+  claim if result { @revealed() is none and now < @closes_at }
+
+  not @is_closed and now < @closes_at
+}
 
 pub fn Week.close(edit self) { @is_closed = true }
 
