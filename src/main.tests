@@ -345,6 +345,22 @@ test "the standings rank each Friday, and the league adds them up" {
   })
 }
 
+test "a full league flies on one Friday" {
+  set_time_limit(5m)
+  with_server(() => {
+    (olga, ann) = (log_in("olga"), sign_up("ann"))
+    for i in 0..500 {
+      _ = olga.put("/teams/{add_team(olga, "{i}").text_at("id")}/members/ann", "")
+      expect enter(ann, save_wing(ann, trainer())).status() == 200
+    }
+
+    // They all flew the same wing, so they all tie.
+    wait_until("2027-03-05T16:00:10")
+    expect ann.get("{this_week}/standings").int_at("standings.499.place") == 1
+    expect ann.get("/league").int_at("teams.499.points") == 1000
+  })
+}
+
 test "an old session needs the password to delete the account" {
   with_server(() => {
     ann = sign_up("ann")
