@@ -31,3 +31,5 @@
 - A test or an entry keeps its own copy of the wing, so deleting the wing doesn't affect it.
 - A team has one entry a week, and it doesn't carry over to the next.
 - Every member can see each team's time for each leg once a week is flown. Wings stay private for good.
+- Gliders that come down are placed after the finishers, by legs flown and then by time. Ties share a place.
+- A leg that ends the flight has no times in the log, and shows only the fault that ended it.

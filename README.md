@@ -1,4 +1,105 @@
 # Glider Wing League
 
-An HTTP service for a weekly design league, in which teams shape glider wings, buy a few tunnel
-tests, and fly through weather that's announced only in outline.
+An HTTP service for a weekly design league. Teams shape glider wings, buy a few tunnel tests, and on
+Friday fly through weather that was announced only in outline. Each gets a log of where it lost time.
+
+## Running it
+
+    stet build
+    ORGANIZER_NAME=olga ORGANIZER_PASSWORD='a long password' tmp/main
+
+It listens on `HOST` and `PORT` (127.0.0.1:8080), and keeps its data in `DATA` (data/). If it's
+called by a domain name, list that in `HOSTS`.
+
+## A week
+
+An intern signs up, and the organizer puts them on a team:
+
+    api=127.0.0.1:8080
+    field() { grep -o "\"$1\":\"[^\"]*" | head -1 | cut -d'"' -f4; }
+    ann="Authorization: Bearer $(curl -s $api/join --json '{"name":"ann","password":"lift over drag"}' | field token)"
+    olga="Authorization: Bearer $(curl -s $api/login --json '{"name":"olga","password":"a long password"}' | field token)"
+    team=$(curl -s $api/teams -H "$olga" --json '{"name":"Kites"}' | field id)
+    curl -s -X PUT $api/teams/$team/members/ann -H "$olga"
+
+She reads the outline, saves a wing, looks at its analysis, buys a test and enters:
+
+    friday=$(curl -s $api/weeks -H "$ann" | field friday)
+    curl -s $api/weeks/$friday -H "$ann"
+    wing=$(curl -s $api/wings -H "$ann" --json '{"name":"Trainer","stations":[
+      {"at_m":0,"width_m":1.4,"twist_deg":0},
+      {"at_m":4,"width_m":1.15,"twist_deg":0},
+      {"at_m":8,"width_m":0.6,"twist_deg":-1.5}]}' | field id)
+    curl -s $api/wings/$wing/analysis -H "$ann"
+    curl -s $api/weeks/$friday/tests -H "$ann" --json "{\"wing_id\":\"$wing\",\"kind\":\"load\"}"
+    curl -s -X PUT $api/weeks/$friday/entry -H "$ann" --json "{\"wing_id\":\"$wing\"}"
+
+The test comes back at 06:00 UTC the next day, so on a Friday it's too late to buy one for that week.
+Entries close and fly on Friday at 16:00 UTC, and the next week opens.
+
+    curl -s $api/weeks/$friday/tests -H "$ann"
+    curl -s $api/weeks/$friday/log -H "$ann"
+    curl -s $api/weeks/$friday/standings -H "$ann"
+
+| Route | Who | What |
+|-|-|-|
+| `POST /join`, `POST /login` | Anyone | Get a token, with a `name` and a `password` |
+| `POST /logout`, `DELETE /me` | Members | End the session, or delete the account |
+| `GET /weeks`, `GET /weeks/:friday` | Members | The outline, and after the flight the exact course and materials |
+| `GET /weeks/:friday/standings`, `GET /league` | Members | Places and points, for a week or for all of them |
+| `POST /analysis` | Members | Analyze some `stations` without saving them |
+| `GET /team` | A team | Its name and members |
+| `GET`, `POST /wings`; `GET`, `DELETE /wings/:id` | A team | Its saved wings |
+| `GET /wings/:id/analysis` | A team | Lift along the span, drag, weight, and where it stalls and breaks |
+| `GET`, `POST /weeks/:friday/tests` | A team | Its credits and tunnel tests |
+| `GET`, `PUT`, `DELETE /weeks/:friday/entry` | A team | Its entry |
+| `GET /weeks/:friday/log` | A team | Its flight log |
+| `GET`, `POST /teams`; `PUT`, `DELETE /teams/:id/members/:name` | The organizer | Teams and who's on them |
+| `GET /healthz` | Anyone | Whether the server is up |
+
+Send an `Idempotency-Key` header with a purchase, and it's safe to send it again.
+
+## The game
+
+**A wing** is 2 to 12 stations along one half, at least 0.5 m apart, from the root at 0 to a tip at 3 to
+15 m. Each has a width of 0.15 to 2.5 m and a twist of up to 6° either way, to two decimal places. A
+long wing has less induced drag, but is much heavier. A narrow part is light, but weak, and stalls sooner.
+
+**The tunnel.** The free analysis uses the handbook's materials. Each week's real batch has up to 20% more
+or less strength, 15% more or less skin drag, and stalls a little sooner or later. A team has 5 credits a
+week, which don't carry over. A `drag` test costs 1, a `stall` test 2 and a `load` test 3.
+
+**The flight** is eight legs, each a glide of 8 to 15 km and a climb in a thermal. The same pilot flies
+every glider, at the fastest speed (22 to 50 m/s) and bank for it, with no regard for its limits.
+- If a leg's gust is over the wing's `stalling_gust_m_s`, it stalls in the thermal. That costs 20 m of
+  height at the root and up to 100 m at the tip, and then it has to circle wider.
+- If the gust is over its `breaking_gust_m_s` at the speed flown, it's overloaded, and the flight ends.
+  Strong thermals mean fast glides.
+- The flight also ends if it stalls in a glide, loses 1,200 m before a thermal, or can't climb in one.
+
+**The log** splits each leg's time into cruising, wind, three kinds of drag, sinking air, circling and
+stalls, and says how much was lost to the winner on each leg. Its `faults` name the part of the span.
+
+**Points.** A finisher gets 500, plus 500 times the winner's time over their own. Others get 50 a leg.
+
+## How sure it is
+
+**Proved**
+- Every leg's thermal, wind and gust are within the announced outline. A week's weather and materials never
+  change, and it gives out its exact course only once it has closed, which is never before its deadline.
+- A test takes exactly its price, and a refusal takes nothing. A team's credits left and spent add up to
+  what it was granted, and no test is refunded or replaced. A result is held back until its `ready_at`.
+- A team's wings, tests, entries and logs are read only for someone on that team, or by Friday's job and
+  the store's rules. Only that team changes the first three, and its entry only before the deadline. Only
+  an organizer seats people, so the organizer is trusted not to seat a spy.
+- Each stall and overload that a flight records is in the log with its leg and its part, and a part is the
+  two neighboring stations around the worst place. Finding the faults and that place is only tested.
+- The log's causes add up to its times, and its legs to the whole.
+- The points formula gives a finisher more than anyone who came down, and a faster one no fewer than a slower.
+
+**Checked at every change:** each saved flight is its entry's wing flown through its week's air, and is
+never changed. A week closes only with every entry flown, and the standings have the flights' own times.
+
+**Only tested:** the physics (against Glauert's figures, a horseshoe-vortex model and hand calculations),
+the timetable, places and league totals, that the routes send what these functions return, and that crashes, retries and races charge a test once and fly
+each entry once.
