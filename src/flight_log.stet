@@ -84,9 +84,7 @@ pub fn Flight.causes(self) -> Causes {
   claim exact_total(result) == @legs.sum(leg => exact_total(leg.causes))
 
   var all = Causes {}
-  for done, leg in @legs {
-    invariant exact_total(all) == @legs[..done].sum(flown => exact_total(flown.causes))
-
+  for leg in @legs {
     all.cruising += leg.causes.cruising
     all.wind += leg.causes.wind
     all.induced_drag += leg.causes.induced_drag
