@@ -7,9 +7,11 @@ import server/access_test { Customer }
 import server/request_search
 import server/scenarios { Reply, TestClient, anonymous, as_user, day, kill, start, wait }
 import server/two_worlds
+import ./glider { Glider }
 import ./logbook
 import ./materials { Materials }
 import ./pilot
+import ./reports
 import ./samples { hook, trainer, wasp }
 import ./weather { Leg }
 import ./wing { Wing }
@@ -174,6 +176,32 @@ test "a test is charged at once, and comes back next morning to that team alone"
     wait(20s)
     expect amy.get("{this_week}/tests").int_at("tests.0.result.load.speeds.size") == 8
     expect bo.get("{this_week}/tests").int_at("tests.size") == 0
+  })
+}
+
+test "a result has the figures of that wing in the week's batch, and not the handbook's" {
+  with_server(() => {
+    (ann, bo) = (new_team("ann"), new_team("bo"))
+    expect buy(ann, save_wing(ann, trainer()), "drag").status() == 201
+    expect buy(ann, save_wing(ann, hook()), "stall").status() == 201
+    expect buy(bo, save_wing(bo, wasp()), "load").status() == 201
+    wait_until("2027-03-02T06:00:10")
+    (anns, bos) = (ann.get("{this_week}/tests"), bo.get("{this_week}/tests"))
+    drag = json.decode<reports.DragReport>(anns.json_at("tests.0.result.drag"))
+    stall = json.decode<reports.StallReport>(anns.json_at("tests.1.result.stall"))
+    load = json.decode<reports.LoadReport>(bos.json_at("tests.0.result.load"))
+
+    wait_until("2027-03-05T16:00:10")
+    batch = json.decode<Materials>(ann.get(this_week).json_at("materials"))
+    expect drag == reports.drag_report(Glider(trainer(), batch))
+    expect stall == reports.stall_report(Glider(hook(), batch))
+    expect load == reports.load_report(Glider(wasp(), batch))
+    expect ann.get("{this_week}/tests").body == anns.body
+
+    // The free analysis stays with the handbook.
+    expect ann.post("/analysis", json.encode(trainer())).json_at("drag") != json.encode(drag)
+    expect ann.post("/analysis", json.encode(hook())).json_at("stall") != json.encode(stall)
+    expect ann.post("/analysis", json.encode(wasp())).json_at("load") != json.encode(load)
   })
 }
 

@@ -1,3 +1,4 @@
+import ./materials { Materials }
 import ./pilot
 import ./samples { Sketch, is_near, trainer, wing_of }
 import ./weather { Gust, Leg }
@@ -38,4 +39,47 @@ test "the reported gusts are the ones that stall and break the wing in flight" {
   breaking = analyze(slender).load.speeds[7].breaking_gust_m_s
   expect pilot.fly(slender, handbook, [gusty(breaking - 0.1)]).ending is :finished
   expect pilot.fly(slender, handbook, [gusty(breaking + 0.1)]).ending is :overloaded(_)
+}
+
+// A plank that's 1 m wide and has no twist loses nothing for being narrow, so each of its figures
+// is in proportion to one of the batch's.
+test "a batch scales the handbook's figures by its percentages" (batch: Materials) {
+  plank = wing_of([(0, 1, 0), (5, 1, 0)])
+  (free, built) = (analyze(plank), Glider(plank, batch))
+  lift = F64(free.stall.max_lift) * F64(batch.max_lift_percent) / 100.0
+  expect is_near(F64(stall_report(built).max_lift), lift, 0.0012)
+
+  for i, tested in drag_report(built).speeds {
+    usual = free.drag.speeds[i]
+    profile = F64(usual.profile_n) * F64(batch.skin_drag_percent) / 100.0
+    expect is_near(F64(tested.profile_n), profile, 0.12)
+    expect tested.induced_n == usual.induced_n and tested.fuselage_n == usual.fuselage_n
+  }
+
+  for i, tested in load_report(built).speeds {
+    load = F64(free.load.speeds[i].breaking_load_g) * F64(batch.spar_strength_percent) / 100.0
+    expect is_near(F64(tested.breaking_load_g), load, 0.012)
+  }
+}
+
+test "a wing that's half a meter wide has half of its batch's loss for being narrow" {
+  narrow = wing_of([(0, 0.5, 0), (5, 0.5, 0)])
+  best = stall_report(Glider(narrow, Materials { ..handbook, narrow_loss_percent: 0 })).max_lift
+  worst = stall_report(Glider(narrow, Materials { ..handbook, narrow_loss_percent: 30 })).max_lift
+  expect is_near(F64(worst), 0.85 * F64(best), 0.001)
+}
+
+// Otherwise one credit would buy what's meant to cost six.
+test "a report tells nothing about the materials that it isn't a test of" (
+  sketch: Sketch,
+  batch: Materials,
+) {
+  shape = sketch.wing()
+  skin = Materials { ..handbook, skin_drag_percent: batch.skin_drag_percent }
+  spar = Materials { ..handbook, spar_strength_percent: batch.spar_strength_percent }
+  airfoil = Materials { ..batch, skin_drag_percent: 100, spar_strength_percent: 100 }
+  built = Glider(shape, batch)
+  expect drag_report(built) == drag_report(Glider(shape, skin))
+  expect load_report(built) == load_report(Glider(shape, spar))
+  expect stall_report(built) == stall_report(Glider(shape, airfoil))
 }
