@@ -32,4 +32,5 @@
 - A team has one entry a week, and it doesn't carry over to the next.
 - Every member can see each team's time for each leg once a week is flown. Wings stay private for good.
 - Gliders that come down are placed after the finishers, by legs flown and then by time. Ties share a place.
-- A leg that ends the flight has no times in the log, and shows only the fault that ended it.
+- A leg that ends the flight has no times in the log. If the wing both stalled and was overloaded on it,
+  the log names both.

@@ -8,7 +8,13 @@ pub type Seconds = Tenths
 pub data Flight { legs: List<FlownLeg>, ending: Ending }
 
 // Every ending but `finished` came on the leg after the last that was flown.
-pub type Ending = finished | out_of_height | no_climb | stalled(Fault) | overloaded(Fault)
+pub type Ending =
+  | finished
+  | out_of_height
+  | no_climb
+  | stalled(Fault)
+  | overloaded(Fault)
+  | stalled_and_overloaded(stall: Fault, overload: Fault)
 
 // More was asked of the wing than it could give: lift in a stall, or g in an overload.
 pub data Fault { phase: Phase, asked: Hundredths, limit: Hundredths, part: Part }

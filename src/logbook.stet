@@ -67,11 +67,11 @@ fn list_faults(flight: Flight) -> List<FaultLine> {
     if flown.stall is some(stall) { names(result, i + 1, :stall, stall.fault.part) }
   }
 
-  claim if flight.ending is :stalled(fault) {
+  claim if flight.ending is :stalled(fault) | :stalled_and_overloaded(fault, _) {
     names(result, flight.legs.size + 1, :stall, fault.part)
   }
 
-  claim if flight.ending is :overloaded(fault) {
+  claim if flight.ending is :overloaded(fault) | :stalled_and_overloaded(_, fault) {
     names(result, flight.legs.size + 1, :overload, fault.part)
   }
 
@@ -87,6 +87,10 @@ fn list_faults(flight: Flight) -> List<FaultLine> {
   match flight.ending {
     :stalled(fault) => lines.push(fault_line(last, :stall, fault, "It couldn't stay up."))
     :overloaded(fault) => lines.push(fault_line(last, :overload, fault, "The pilot had to land."))
+    :stalled_and_overloaded(stall, overload) => {
+      lines.push(fault_line(last, :stall, stall, "It was overloaded too."))
+      lines.push(fault_line(last, :overload, overload, "The pilot had to land."))
+    }
     :finished | :out_of_height | :no_climb => {}
   }
 
@@ -127,6 +131,8 @@ fn summarize(flight: Flight) -> Text {
       "Stalled {fault.part.worst_at_m} m from the root, and came down on leg {last}."
     :overloaded(fault) =>
       "Overloaded {fault.part.worst_at_m} m from the root, and landed on leg {last}."
+    :stalled_and_overloaded(stall, overload) => "Stalled {stall.part.worst_at_m} m and overloaded {overload.part.worst_at_m} m from the root, "
+      + "and landed on leg {last}."
   }
 }
 

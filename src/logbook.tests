@@ -1,6 +1,6 @@
 import ./materials { handbook }
 import ./pilot
-import ./samples { fair, hook, trainer, wasp }
+import ./samples { fair, hook, paddle, tight, trainer, wasp, wing_of }
 
 test "a clean flight has no faults, and names its biggest loss" {
   page = write_up(pilot.fly(trainer(), handbook, [fair, fair]))
@@ -23,4 +23,22 @@ test "an overload is written up with its part of the span" {
   expect page.faults[0].note
     == "While gliding, the wing was overloaded 3.00 m from the root, between stations 3 and 4. "
       + "It met 2.46 g, and could take 0.69. The pilot had to land."
+}
+
+test "a leg on which the wing stalls and is overloaded names both" {
+  page = write_up(pilot.fly(paddle(), handbook, [tight]))
+  expect page.summary == "Stalled 0.17 m and overloaded 0.00 m from the root, and landed on leg 1."
+  expect page.faults.map(line => line.leg) == [1, 1]
+  expect page.faults[0].note
+    == "While circling, the wing stalled 0.17 m from the root, between stations 1 and 2. "
+      + "It needed a lift of 1.23, and had 0.98. It was overloaded too."
+  expect page.faults[1].note
+    == "While circling, the wing was overloaded 0.00 m from the root, between stations 1 and 2. "
+      + "It met 1.62 g, and could take 0.00. The pilot had to land."
+}
+
+test "a glide that's both too slow and too rough for the wing names both faults" {
+  page = write_up(pilot.fly(wing_of([(0, 0.15, 0), (3, 0.15, 0)]), handbook, [fair]))
+  expect page.faults.map(line => (line.leg, line.kind, line.phase))
+    == [(1, :stall, :gliding), (1, :overload, :gliding)]
 }

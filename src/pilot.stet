@@ -42,7 +42,7 @@ fn fly_leg(glider: Glider, leg: Leg) -> FlownLeg {
   }
 
   if exceeded(glider.strength(circle.speed), circle.load, :circling) is some(fault) {
-    fail Ending.overloaded(fault)
+    fail overloaded_after(thermal.stall?.fault, fault)
   }
 
   dropped = F64(thermal.stall?.height_lost_m else 0)
@@ -69,6 +69,14 @@ fn exceeded(limit: Limit, asked: F64, phase: Phase) -> Fault? {
   Fault { phase, asked: rounded(asked), limit: rounded(limit.most), part: limit.part }
 }
 
+fn overloaded_after(stall: Fault?, overload: Fault) -> Ending {
+  if stall is some(fault) {
+    :stalled_and_overloaded(fault, overload)
+  } else {
+    :overloaded(overload)
+  }
+}
+
 data Path { speed: F64, seconds: F64, height: F64 }
 
 // The speed, from 22 to 50 m/s, that gets to the top of the next thermal soonest. If none reaches
@@ -85,13 +93,11 @@ fn plan_glide(glider: Glider, leg: Leg, climb_rate: F64) -> Path {
 }
 
 fn check_glide(glider: Glider, leg: Leg, path: Path) -> Glide {
-  if exceeded(glider.stall(), glider.lift_at(path.speed), :gliding) is some(fault) {
-    fail Ending.stalled(fault)
-  }
-
+  stall = exceeded(glider.stall(), glider.lift_at(path.speed), :gliding)
   load = 1.0 + glider.load_per_gust(path.speed) * F64(leg.gust_m_s)
   strength = glider.strength(path.speed)
-  if exceeded(strength, load, :gliding) is some(fault) { fail Ending.overloaded(fault) }
+  if exceeded(strength, load, :gliding) is some(fault) { fail overloaded_after(stall, fault) }
+  if stall is some(fault) { fail Ending.stalled(fault) }
   if path.height > working_height { fail Ending.out_of_height }
 
   Glide {

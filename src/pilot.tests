@@ -1,5 +1,5 @@
 import ./materials { handbook }
-import ./samples { Sketch, fair, hook, is_near, trainer, wasp, wing_of }
+import ./samples { Sketch, downwind, fair, hook, is_near, notched, trainer, wasp, wing_of }
 
 fn time_for(shape: Wing, leg: Leg) -> F64 {
   flight = fly(shape, handbook, [leg])
@@ -59,7 +59,9 @@ test "an overload names its part, and ends the flight on that leg" {
 }
 
 test "a wing that can't carry the glider, reach the thermal or climb in it comes down" {
-  expect fly(wing_of([(0, 0.15, 0), (3, 0.15, 0)]), handbook, [fair]).ending is :stalled(_)
+  expect fly(notched(), handbook, [downwind]).ending is :stalled(fault) and fault.phase is :gliding
+  tiny = wing_of([(0, 0.15, 0), (3, 0.15, 0)])
+  expect fly(tiny, handbook, [fair]).ending is :stalled_and_overloaded(_, _)
   upwind = Leg { ..fair, distance_km: 15, headwind_m_s: 9 }
   expect fly(wing_of([(0, 2.5, 0), (3, 2.5, 0)]), handbook, [upwind]).ending is :out_of_height
   feeble = Leg { ..fair, thermal_m_s: 1.8, thermal_radius_m: 100 }
@@ -91,7 +93,13 @@ fn check_leg(shape: Wing, batch: Materials, leg: Leg, flown: FlownLeg) {
 fn check_flight(shape: Wing, batch: Materials, course: [Leg]) {
   flight = fly(shape, batch, course)
   for i, flown in flight.legs { check_leg(shape, batch, course[i], flown) }
-  if flight.ending is :stalled(fault) | :overloaded(fault) {
+  faults: List<Fault> = match flight.ending {
+    :stalled(fault) | :overloaded(fault) => [fault]
+    :stalled_and_overloaded(stall, overload) => [stall, overload]
+    :finished | :out_of_height | :no_climb => []
+  }
+
+  for fault in faults {
     expect fault.asked >= fault.limit and fault.part == shape.part_at(fault.part.worst_at_m)
   }
 }
