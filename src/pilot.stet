@@ -37,7 +37,7 @@ fn fly_leg(glider: Glider, leg: Leg) -> FlownLeg {
   path = plan_glide(glider, leg, max(thermal.flown?.rate else 0.0, least_climb))
   glide = check_glide(glider, leg, path)
 
-  (some(intended), some(circle)) = (thermal.intended, thermal.flown) else {
+  circle = thermal.flown else {
     fail if thermal.stall is some(stall) { Ending.stalled(stall.fault) } else { Ending.no_climb }
   }
 
@@ -45,6 +45,8 @@ fn fly_leg(glider: Glider, leg: Leg) -> FlownLeg {
     fail overloaded_after(thermal.stall?.fault, fault)
   }
 
+  // A stubby wing may climb only in the wider circle, and then that isn't a cost of its stall.
+  intended = thermal.intended else circle
   dropped = F64(thermal.stall?.height_lost_m else 0)
   core = F64(leg.thermal_m_s)
   drag = glider.drag(path.speed)

@@ -1,5 +1,7 @@
 import ./materials { handbook }
-import ./samples { Sketch, downwind, fair, hook, is_near, notched, trainer, wasp, wing_of }
+import ./samples {
+  Sketch, broad, downwind, fair, hook, is_near, notched, stubby, trainer, wasp, wing_of,
+}
 
 fn time_for(shape: Wing, leg: Leg) -> F64 {
   flight = fly(shape, handbook, [leg])
@@ -111,4 +113,9 @@ test "any wing's log is true to its flight" (sketch: Sketch, batch: Materials, c
 // Few generated wings get far, so these try the later parts of a leg.
 test "a flyable wing's log is true to its flight" (batch: Materials, course: [Leg; 3]) {
   check_flight(each(trainer(), hook()), batch, course)
+}
+
+test "so is the log of a wing that climbs only after its stall" {
+  expect fly(stubby(), handbook, [broad]).ending is :finished
+  check_flight(stubby(), handbook, [broad])
 }

@@ -78,3 +78,15 @@ pub const fair = Leg {
   thermal_m_s: 3,
   thermal_radius_m: 180,
 }
+
+// It has so much induced drag that it climbs better in a wide, fast circle than in the usual one.
+pub fn stubby() -> Wing { wing_of([(0, 2.3, 2), (1.9, 2.5, 4), (3.8, 2.2, -2)]) }
+
+pub const broad = Leg {
+  distance_km: 8,
+  headwind_m_s: 3,
+  sinking_air_m_s: 0,
+  gust_m_s: 7,
+  thermal_m_s: 3.8,
+  thermal_radius_m: 240,
+}

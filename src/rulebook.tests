@@ -1,0 +1,149 @@
+// A slow, plain model of the flight, written from the rules in README.md. It shares the glider's
+// physics with pilot.stet and nothing else, so keep it from calling that module's helpers.
+import ./flight_log { Phase }
+import ./glider { Glider }
+import ./logbook { FaultKind }
+import ./materials { Materials, handbook }
+import ./pilot
+import ./samples {
+  Sketch, broad, downwind, fair, hook, notched, paddle, stubby, tight, trainer, wasp, wing_of,
+}
+import ./weather { Leg }
+import ./wing { Part, Wing }
+
+type Outcome = flown(speed: F64, bank_deg: Int) | out_of_height | no_climb | brought_down
+data Judged { outcome: Outcome, faults: List<(FaultKind, Phase, Part)> }
+data Turn { bank_deg: Int, load: F64, speed: F64, rate: F64 }
+
+fn best_turn(glider: Glider, leg: Leg, lift: F64) -> Turn? {
+  if lift <= 0.0 { return none }
+
+  var best: Turn? = none
+  for bank_deg in 20..=55 {
+    load = 1.0 / F64(bank_deg).to_radians().cos()
+    speed = glider.speed_at(lift, load)
+    radius = speed * speed / (9.81 * (load * load - 1.0).sqrt())
+    from_core = radius / F64(leg.thermal_radius_m)
+    rate = F64(leg.thermal_m_s) / (from_core * from_core).exp() - glider.sink(speed, load)
+    if rate > (best?.rate else 0.1) { best = Turn { bank_deg, load, speed, rate } }
+  }
+
+  best
+}
+
+fn gliding_time(leg: Leg, speed: F64) -> F64 {
+  1000.0 * F64(leg.distance_km) / (speed - F64(leg.headwind_m_s))
+}
+
+fn height_lost(glider: Glider, leg: Leg, speed: F64) -> F64 {
+  gliding_time(leg, speed) * (glider.sink(speed) + F64(leg.sinking_air_m_s))
+}
+
+fn best_speed(glider: Glider, leg: Leg, climb_rate: F64) -> F64 {
+  speeds = List.filled_by(57, step => F64(44 + step) / 2.0)
+  reaching = speeds.filter(speed => height_lost(glider, leg, speed) <= 1200.0)
+  reaching.min_by(speed => gliding_time(leg, speed) + height_lost(glider, leg, speed) / climb_rate)
+    else speeds.min_by(speed => height_lost(glider, leg, speed))
+    else panic("there are speeds")
+}
+
+fn judge(shape: Wing, batch: Materials, leg: Leg) -> Judged {
+  glider = Glider(shape, batch)
+  (stall, gust) = (glider.stall(), F64(leg.gust_m_s))
+  turn = best_turn(glider, leg, min(1.15, stall.most - 0.02 * gust))
+  speed = best_speed(glider, leg, turn?.rate else 0.1)
+
+  var faults = List<(FaultKind, Phase, Part)>()
+  if glider.lift_at(speed) > stall.most { faults.push((:stall, :gliding, stall.part)) }
+  if 1.0 + gust * glider.load_per_gust(speed) > glider.strength(speed).most {
+    faults.push((:overload, :gliding, glider.strength(speed).part))
+  }
+
+  if not faults.is_empty() { return Judged { outcome: :brought_down, faults } }
+  if height_lost(glider, leg, speed) > 1200.0 { return Judged { outcome: :out_of_height, faults } }
+
+  if 1.15 + 0.02 * gust > stall.most { faults.push((:stall, :circling, stall.part)) }
+  circle = turn else return Judged {
+    outcome: if faults.is_empty() { :no_climb } else { :brought_down },
+    faults,
+  }
+
+  if circle.load > glider.strength(circle.speed).most {
+    faults.push((:overload, :circling, glider.strength(circle.speed).part))
+    return Judged { outcome: :brought_down, faults }
+  }
+
+  Judged { outcome: :flown(speed, circle.bank_deg), faults }
+}
+
+// Each leg has to go as the model says, up to and including the one that ends the flight.
+fn check_flight(shape: Wing, batch: Materials, course: [Leg]) {
+  flight = pilot.fly(shape, batch, course)
+  var outcomes: List<Outcome> =
+    flight.legs.map(leg => Outcome.flown(F64(leg.glide.speed_m_s), leg.climb.bank_deg))
+  match flight.ending {
+    :finished => {}
+    :out_of_height => outcomes.push(:out_of_height)
+    :no_climb => outcomes.push(:no_climb)
+    :stalled(_) | :overloaded(_) | :stalled_and_overloaded(_, _) => outcomes.push(:brought_down)
+  }
+
+  var expected_outcomes = List<Outcome>(), expected_faults = List<(Int, FaultKind, Phase, Part)>()
+  for i, leg in course {
+    Judged { outcome, faults } = judge(shape, batch, leg)
+    expected_outcomes.push(outcome)
+    for (kind, phase, part) in faults { expected_faults.push((i + 1, kind, phase, part)) }
+    if outcome is not :flown(_, _) { break }
+  }
+
+  expect outcomes == expected_outcomes
+  expect logbook.write_up(flight).faults.map(line => (line.leg, line.kind, line.phase, line.part))
+    == expected_faults
+}
+
+test "any wing's flight goes as the rules say" (
+  sketch: Sketch,
+  batch: Materials,
+  course: [Leg; 3],
+) {
+  check_flight(sketch.wing(), batch, course)
+}
+
+// Few generated wings get as far as a thermal.
+test "so does that of a wing that can get near its limits" (batch: Materials, course: [Leg; 3]) {
+  check_flight(each(trainer(), hook(), paddle(), notched(), slender(), stubby()), batch, course)
+}
+
+fn slender() -> Wing { wing_of([(0, 0.8, 1), (6.4, 1.1, 1), (12.8, 0.7, -3)]) }
+
+// Checks the flight, and returns how the model says that its leg goes.
+fn story(shape: Wing, leg: Leg) -> Text {
+  check_flight(shape, handbook, [leg])
+  Judged { outcome, faults } = judge(shape, handbook, leg)
+  ending: Text = if outcome is :flown(_, _) { "flown" } else { "{outcome}" }
+  (faults.map(((kind, phase, _)) => "{kind} {phase}") + [ending]).join(", ")
+}
+
+// Some of these come up once in thousands of random flights.
+test "each way that a leg can go" {
+  expect story(trainer(), fair) == "flown"
+  expect story(hook(), fair) == "stall circling, flown"
+
+  expect story(notched(), downwind) == "stall gliding, brought_down"
+  expect story(wasp(), fair) == "overload gliding, brought_down"
+  expect story(wing_of([(0, 0.15, 0), (3, 0.15, 0)]), fair)
+    == "stall gliding, overload gliding, brought_down"
+  upwind = Leg { ..fair, distance_km: 15, headwind_m_s: 9 }
+  expect story(wing_of([(0, 2.5, 0), (3, 2.5, 0)]), upwind) == "out_of_height"
+
+  feeble = Leg { ..tight, thermal_m_s: 1.8 }
+  expect story(wing_of([(0, 2.5, 0), (15, 1.2, -3)]), feeble) == "no_climb"
+  expect story(stubby(), feeble) == "stall circling, brought_down"
+  expect story(slender(), Leg { ..tight, headwind_m_s: 6, thermal_m_s: 5.4 })
+    == "overload circling, brought_down"
+  expect story(paddle(), tight) == "stall circling, overload circling, brought_down"
+}
+
+test "a wing that can climb only in the wider circle after its stall stays up" {
+  expect story(stubby(), broad) == "stall circling, flown"
+}
