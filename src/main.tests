@@ -12,13 +12,14 @@ import ./logbook
 import ./materials { Materials }
 import ./pilot
 import ./reports
-import ./samples { hook, trainer, wasp }
+import ./samples { hook, trainer, wasp, wing_of }
 import ./weather { Leg }
 import ./wing { Wing }
 
 with scenarios
 
 const this_week: Str = "/weeks/2027-03-05"
+const next_week: Str = "/weeks/2027-03-12"
 
 fn wait_until(utc: Str) {
   wait(
@@ -144,7 +145,7 @@ test "a week shows only its outline until Friday, and then the next one opens" {
     announced = ann.get(this_week)
     expect announced.text_at("closes_at").starts_with("2027-03-05T16:00:00")
     expect not announced.contains("course") and not announced.contains("materials")
-    expect ann.get("/weeks/2027-03-12").status() == 404
+    expect ann.get(next_week).status() == 404
 
     start([])
     wait_until("2027-03-05T15:59:50")
@@ -214,7 +215,7 @@ test "Friday is too late for a test, and the next week brings new credits" {
     expect buy(ann, id, "drag").status() == 409 and credits(ann) == 4
     wait_until("2027-03-05T16:00:10")
     expect buy(ann, id, "drag").status() == 409
-    expect buy(ann, id, "stall", "/weeks/2027-03-12").int_at("credits_left") == 3
+    expect buy(ann, id, "stall", next_week).int_at("credits_left") == 3
   })
 }
 
@@ -257,16 +258,79 @@ test "an intern who changes teams leaves the old team's tests behind" {
   })
 }
 
-test "no other team can tell that a test was bought" {
+test "no other team can tell that a test was bought, or a wing entered" {
   set_time_limit(5m)
   two_worlds.run(with_server, worlds => {
     (ann, bo) = (new_team("ann"), new_team("bo"))
     id = save_wing(ann, trainer())
-    _ = worlds.secretly(owner: ann, outsiders: [bo, anonymous()], () => buy(ann, id, "load"))
+    _ = worlds.secretly(owner: ann, outsiders: [bo, log_in("olga"), anonymous()], () => {
+      expect enter(ann, id).status() == 200
+      buy(ann, id, "load")
+    })
 
-    // With a wing to analyze, the search for requests outgrows the test runner's memory.
+    // This one tries every write, so it can't have a wing to analyze. See `membership_writes`.
     _ = ann.delete("/wings/{id}")
     wait(day, jumps: 4)
+  })
+}
+
+// two_worlds tries each figure of an analysis in each input, and with these routes that outgrows
+// the test runner's memory. So a scene that keeps a wing leaves them out.
+const membership_writes: List<Str> = [
+  "POST /join",
+  "POST /login",
+  "POST /logout",
+  "DELETE /me",
+  "POST /teams",
+  "PUT /teams/:id/members/:name",
+  "DELETE /teams/:id/members/:name",
+]
+
+// A team that has used every route of its own, so that the search knows a request for each.
+fn busy_team(name: Str, week_path: Str = this_week) -> TestClient {
+  intern = new_team(name)
+  id = save_wing(intern, trainer())
+  expect enter(intern, id, week_path).status() == 200
+  expect buy(intern, id, "drag", week_path).status() == 201
+  intern
+}
+
+test "no outsider can tell that a team has a wing, an entry or a result" {
+  set_time_limit(5m)
+  two_worlds.run(with_server, except: membership_writes, worlds => {
+    (ann, bo, olga) = (new_team("ann"), busy_team("bo"), log_in("olga"))
+    saved = worlds.secretly(owner: ann, outsiders: [bo, olga, anonymous()], () => {
+      reply = ann.post("/wings", json.encode(hook()))
+      expect enter(ann, reply.text_at("id")).status() == 200
+      expect buy(ann, reply.text_at("id"), "load").status() == 201
+      reply
+    })
+
+    // Bo has learned its id, and guessed its name and its shape.
+    wait(day, jumps: 4)
+    _ = enter(bo, saved.text_at("id"))
+    _ = buy(bo, saved.text_at("id"), "load")
+    _ = save_wing(bo, hook())
+    for outsider in [bo, olga, anonymous()] { _ = outsider.post("/analysis", json.encode(hook())) }
+  })
+}
+
+// Each wing breaks on the first leg, in a different place, so the public times are the same.
+test "no outsider can tell which wing a team flew, or what its log says" {
+  set_time_limit(5m)
+  two_worlds.run(with_server, except: membership_writes, worlds => {
+    (ann, bo, olga) = (new_team("ann"), busy_team("bo"), log_in("olga"))
+    _ = worlds.secretly_either(
+      owner: ann,
+      outsiders: [bo, olga, anonymous()],
+      () => enter(ann, save_wing(ann, wasp())),
+      () => enter(ann, save_wing(ann, wing_of([(0, 0.15, 0), (3, 0.15, 0)]))),
+    )
+
+    wait_until("2027-03-05T16:00:10")
+    expect ann.get("{this_week}/log").int_at("standing.legs_flown") == 0
+    expect enter(bo, save_wing(bo, wasp()), next_week).status() == 200
+    for outsider in [bo, olga, anonymous()] { _ = outsider.post("/analysis", json.encode(wasp())) }
   })
 }
 
@@ -361,12 +425,10 @@ test "the standings rank each Friday, and the league adds them up" {
     expect first.json_at("standings.1") == ann.get("{this_week}/log").json_at("standing")
     expect first.int_at("standings.1.points") == 0 and not first.contains("Wasp")
 
-    for intern in [ann, bo] {
-      _ = enter(intern, save_wing(intern, trainer()), "/weeks/2027-03-12")
-    }
+    for intern in [ann, bo] { _ = enter(intern, save_wing(intern, trainer()), next_week) }
 
     wait_until("2027-03-12T16:00:10")
-    expect ann.get("/weeks/2027-03-12/standings").int_at("standings.1.place") == 1
+    expect ann.get("{next_week}/standings").int_at("standings.1.place") == 1
     expect ann.get("{this_week}/standings").body == first.body
     expect ann.get("/league").json_at("teams")
       == `[{"place":1,"team":"bo","points":2000,"flights":2},{"place":2,"team":"ann","points":1000,"flights":2}]`
