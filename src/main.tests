@@ -7,6 +7,7 @@ import server/access_test { Customer }
 import server/request_search
 import server/scenarios { Reply, TestClient, anonymous, as_user, day, kill, start, wait }
 import server/two_worlds
+import ./dice { Bias, LoadedDice }
 import ./glider { Glider }
 import ./logbook
 import ./materials { Materials }
@@ -27,9 +28,9 @@ fn wait_until(utc: Str) {
   )
 }
 
-fn with_server(scene: fn()) {
-  scenarios.run(main, settings: ["ORGANIZER_NAME=olga", "ORGANIZER_PASSWORD=olga password"], scene)
-}
+const organizer_settings: List<Str> = ["ORGANIZER_NAME=olga", "ORGANIZER_PASSWORD=olga password"]
+
+fn with_server(scene: fn()) { scenarios.run(main, settings: organizer_settings, scene) }
 
 fn sign_up(name: Str) -> TestClient {
   as_user(name).with_login(anonymous().post("/join", "name={name}&password={name}+password", :form))
@@ -287,11 +288,10 @@ const membership_writes: List<Str> = [
 ]
 
 // A team that has used every route of its own, so that the search knows a request for each.
-fn busy_team(name: Str, week_path: Str = this_week) -> TestClient {
+fn busy_team(name: Str) -> TestClient {
   intern = new_team(name)
   id = save_wing(intern, trainer())
-  expect enter(intern, id, week_path).status() == 200
-  expect buy(intern, id, "drag", week_path).status() == 201
+  expect enter(intern, id).status() == 200 and buy(intern, id, "drag").status() == 201
   intern
 }
 
@@ -331,6 +331,67 @@ test "no outsider can tell which wing a team flew, or what its log says" {
     expect ann.get("{this_week}/log").int_at("standing.legs_flown") == 0
     expect enter(bo, save_wing(bo, wasp()), next_week).status() == 200
     for outsider in [bo, olga, anonymous()] { _ = outsider.post("/analysis", json.encode(wasp())) }
+  })
+}
+
+fn main_with_dice() -> u8 {
+  bias = Bias.from_name(Env.get("DICE") else "fair") else panic("DICE names a bias")
+  with Random = LoadedDice { bias } { main() }
+}
+
+fn with_dice(scene: fn()) {
+  scenarios.run(main_with_dice, settings: organizer_settings, scene)
+}
+
+// Makes next week's exact weather and materials the secret. Only Cy may tell them apart, by a test
+// that has come back.
+fn draw_next_week(edit worlds: two_worlds.Worlds, outsiders: [TestClient]) {
+  cy = new_team("cy")
+  id = save_wing(cy, trainer())
+  _ = worlds.secretly_either(
+    owner: cy,
+    outsiders,
+    () => open_next_week(:low, cy, id),
+    () => open_next_week(:high, cy, id),
+  )
+}
+
+fn open_next_week(bias: Bias, buyer: TestClient, wing_id: Str) -> Reply {
+  start(["DICE={bias.name}"])
+  wait_until("2027-03-05T16:00:10")
+  start(["DICE=fair"])
+  buy(buyer, wing_id, "drag", next_week)
+}
+
+test "nobody can tell a week's exact weather or materials before its deadline" {
+  set_time_limit(5m)
+  two_worlds.run(with_dice, except: membership_writes, worlds => {
+    (ann, olga) = (busy_team("ann"), log_in("olga"))
+    draw_next_week(edit worlds, [ann, olga, anonymous()])
+
+    // A refusal mustn't tell her that a wing would break or stall, either.
+    for design in [wasp(), hook()] { _ = enter(ann, save_wing(ann, design), next_week) }
+    wait_until("2027-03-12T15:00:00")
+    _ = buy(ann, save_wing(ann, trainer()), "load", next_week)
+    for outsider in [ann, olga, anonymous()] { _ = outsider.post("/analysis", json.encode(hook())) }
+  })
+}
+
+test "a team can tell nothing of a result before it's due" {
+  set_time_limit(5m)
+  two_worlds.run(with_dice, except: membership_writes, worlds => {
+    (ann, bo) = (new_team("ann"), new_team("bo"))
+    draw_next_week(edit worlds, [ann, bo])
+
+    wait_until("2027-03-06T09:00:00")
+    for (intern, kind) in [(ann, "drag"), (ann, "stall"), (bo, "load")] {
+      id = save_wing(intern, hook())
+      expect buy(intern, id, kind, next_week).status() == 201
+      expect enter(intern, id, next_week).status() == 200
+    }
+
+    wait_until("2027-03-07T05:00:00")
+    for intern in [ann, bo] { _ = intern.post("/analysis", json.encode(hook())) }
   })
 }
 

@@ -1,0 +1,17 @@
+// Loaded dice, for drawing two weeks that have the same outline and differ in all that's hidden.
+pub type Bias = fair | low | high
+
+pub shared type LoadedDice { pub bias: Bias }
+
+pub LoadedDice is Random {
+  forward bytes
+
+  // An outline's words are chosen from two or three, and every hidden figure from more.
+  fn below(self, n: Int) -> Int {
+    match @bias {
+      :fair => Random.below(n)
+      :low => 0
+      :high => if n <= 3 { 0 } else { n - 1 }
+    }
+  }
+}
