@@ -60,11 +60,31 @@ pub fn Teammate.flight(self, state: State, friday: Date) -> Flight {
 }
 
 // Friday's job acts for no team. It never sees the wing, and of the flight only what's public.
-pub fn fly_entry(closed: Week, entry: Private<Wing>) -> (Private<Flight>, Run) {
+pub fn fly_entry(closed: Week, team: Str, entry: Private<Wing>) -> (Private<Flight>, Run) {
   require closed.is_closed
   claim result.0.owner == entry.owner
+  claim is_flight_of(closed, team, entry, result.0, result.1)
 
-  shape = entry.read(private_rows.read_as(entry.owner)) else panic("an owner can read its row")
+  shape = entry.read(private_rows.read_as(team)) else panic("a row belongs to the team in its key")
   flight = closed.fly(shape)
-  (Private(entry.owner, flight), Run(flight))
+  (Private(team, flight), Run(flight))
+}
+
+// The flight is that of the team's entry through that week, and the run has its times.
+pub spec fn is_flight_of(
+  closed: Week,
+  team: Str,
+  entry: Private<Wing>,
+  flight: Private<Flight>,
+  run: Run,
+) -> Bool {
+  opaque
+  reader = private_rows.read_as(team)
+  closed.is_closed
+    and entry.read(reader) is some(shape)
+    and flight.read(reader) is some(flown)
+    and closed.fly(shape) returns _
+    and flight == Private(team, closed.fly(shape))
+    and Run(flown) returns _
+    and run == Run(flown)
 }

@@ -21,6 +21,12 @@ pub fn fly(shape: Wing, batch: Materials, course: [Leg]) -> Flight uses nothing 
   claim (result.ending is :finished) == (result.legs.size == course.size)
   claim result.legs.size <= course.size
 
+  // Each leg is flown in its own air, as that's given, and so is the one that ends the flight.
+  claim every i, flown in result.legs { flown == fly_leg(Glider(shape, batch), course[i]) }
+  claim if result.ending is not :finished {
+    fly_leg(Glider(shape, batch), course[result.legs.size]) fails ending and ending == result.ending
+  }
+
   glider = Glider(shape, batch)
   var legs = List<FlownLeg>()
   for leg in course {

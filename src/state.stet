@@ -143,7 +143,6 @@ pub State is saved_state.Stored {
       tx.keeps_rule("only a team changes its entry, and only before the deadline", own_entries)
     proved require kept_own_entries
 
-    // This rule and the next two are only checked, at every change. The others are proved too.
     same_air = flights.all_changes(before.flights, ((friday, team), old_row, new_row) => {
       reader = private_rows.read_as(team)
       old_row is none
@@ -154,7 +153,9 @@ pub State is saved_state.Stored {
         and new_row == some(Private(team, closed.fly(shape)))
     })
 
-    tx.guard_rule("a flight is its entry's, through its week's air, and never changes", same_air)
+    kept_same_air =
+      tx.keeps_rule("a flight is its entry's, through its week's air, and never changes", same_air)
+    proved require kept_same_air
 
     true_runs = runs.all_changes(before.runs, ((friday, team), _, run) => {
       flights.get((friday, team)) is some(row)
@@ -162,8 +163,10 @@ pub State is saved_state.Stored {
         and run == some(Run(flight))
     })
 
-    tx.guard_rule("the standings have each flight's own times", true_runs)
+    kept_true_runs = tx.keeps_rule("the standings have each flight's own times", true_runs)
+    proved require kept_true_runs
 
+    // This one is only checked here, but `friday.fly_entries` is proved to leave none out.
     all_flown = weeks.all_changes(before.weeks, (friday, _, new_week) => {
       new_week?.is_closed != some(true) or runs.count_under(friday) == entries.count_under(friday)
     })

@@ -40,6 +40,9 @@ pub fn Week.build(self, shape: Wing) -> Glider { Glider(shape, @batch) }
 pub fn Week.fly(self, shape: Wing) -> Flight {
   require @is_closed
 
+  // Whatever the wing, it meets the one course and batch that the week shows to everyone.
+  claim @revealed() is some(shown) and result == pilot.fly(shape, shown.batch, shown.course)
+
   pilot.fly(shape, @batch, @air.legs)
 }
 
