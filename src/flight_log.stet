@@ -16,6 +16,14 @@ pub type Ending =
   | overloaded(Fault)
   | stalled_and_overloaded(stall: Fault, overload: Fault)
 
+pub spec fn Ending.stalled_part(self) -> Part? {
+  if self is :stalled(fault) | :stalled_and_overloaded(fault, _) { fault.part } else { none }
+}
+
+pub spec fn Ending.overloaded_part(self) -> Part? {
+  if self is :overloaded(fault) | :stalled_and_overloaded(_, fault) { fault.part } else { none }
+}
+
 // More was asked of the wing than it could give: lift in a stall, or g in an overload.
 pub data Fault { phase: Phase, asked: Hundredths, limit: Hundredths, part: Part }
 pub type Phase = gliding | circling

@@ -67,12 +67,12 @@ fn list_faults(flight: Flight) -> List<FaultLine> {
     if flown.stall is some(stall) { names(result, i + 1, :stall, stall.fault.part) }
   }
 
-  claim if flight.ending is :stalled(fault) | :stalled_and_overloaded(fault, _) {
-    names(result, flight.legs.size + 1, :stall, fault.part)
+  claim if flight.ending.stalled_part() is some(part) {
+    names(result, flight.legs.size + 1, :stall, part)
   }
 
-  claim if flight.ending is :overloaded(fault) | :stalled_and_overloaded(_, fault) {
-    names(result, flight.legs.size + 1, :overload, fault.part)
+  claim if flight.ending.overloaded_part() is some(part) {
+    names(result, flight.legs.size + 1, :overload, part)
   }
 
   var lines = List<FaultLine>()

@@ -5,7 +5,7 @@ import ./flight_log { Causes, Climb, Ending, Fault, Flight, FlownLeg, Glide, Pha
 import ./glider { Glider, Limit, gravity }
 import ./materials { Materials }
 import ./weather { Leg }
-import ./wing { Wing }
+import ./wing { Part, Wing }
 
 pub const circling_lift = 1.15
 
@@ -38,9 +38,27 @@ pub fn fly(shape: Wing, batch: Materials, course: [Leg]) -> Flight uses nothing 
 
 // Fails with the Ending if the flight ends here.
 fn fly_leg(glider: Glider, leg: Leg) -> FlownLeg {
-  // The better the next climb, the more height it's worth spending on speed.
+  spec turn = plan_climb(glider, leg).flown
+  spec due = verdict(glider, F64(leg.gust_m_s), plan_glide(glider, leg, turn), turn)
+
+  // Whether or not the leg is completed, each stall and overload is recorded with the part that
+  // gives first, and none is made up.
+  claim if succeeds {
+    result.stall?.fault.part == due.stalled and due.overloaded is none
+  }
+
+  claim if fails ending {
+    ending.stalled_part() == due.stalled and ending.overloaded_part() == due.overloaded
+  }
+
+  // A glider that gets to the thermal, can climb in it and isn't overloaded always carries on.
+  claim succeeds == due.carries_on
+  claim if fails ending {
+    ending is not :finished and (ending is :out_of_height) == due.falls_short
+  }
+
   thermal = plan_climb(glider, leg)
-  path = plan_glide(glider, leg, max(thermal.flown?.rate else 0.0, least_climb))
+  path = plan_glide(glider, leg, thermal.flown)
   glide = check_glide(glider, leg, path)
 
   circle = thermal.flown else {
@@ -89,7 +107,9 @@ data Path { speed: F64, seconds: F64, height: F64 }
 
 // The speed, from 22 to 50 m/s, that gets to the top of the next thermal soonest. If none reaches
 // that thermal, it's the one that comes closest.
-fn plan_glide(glider: Glider, leg: Leg, climb_rate: F64) -> Path {
+fn plan_glide(glider: Glider, leg: Leg, next: Circle?) -> Path {
+  // The better the next climb, the more height it's worth spending on speed.
+  climb_rate = max(next?.rate else 0.0, least_climb)
   paths = List.filled_by(57, step => {
     speed = 22.0 + 0.5 * F64(step)
     seconds = 1000.0 * F64(leg.distance_km) / (speed - F64(leg.headwind_m_s))
@@ -159,4 +179,38 @@ fn best_circle(glider: Glider, leg: Leg, lift: F64) -> Circle? {
   })
 
   circles.filter(circle => circle.rate >= least_climb).max_by(circle => circle.rate)
+}
+
+// What the rules in README.md make of a leg, given the pilot's glide and circle. It's for the
+// claims on `fly_leg`, so it has its own figures.
+data Verdict { stalled: Part?, overloaded: Part?, falls_short: Bool, carries_on: Bool }
+
+spec fn verdict(glider: Glider, gust: F64, glide: Path, turn: Circle?) -> Verdict {
+  stalled = failing_part(glider.stall(), glider.lift_at(glide.speed))
+  overloaded =
+    failing_part(glider.strength(glide.speed), 1.0 + glider.load_per_gust(glide.speed) * gust)
+  if stalled is not none or overloaded is not none {
+    return Verdict { stalled, overloaded, falls_short: false, carries_on: false }
+  }
+
+  if glide.height > 1200.0 {
+    return Verdict { stalled: none, overloaded: none, falls_short: true, carries_on: false }
+  }
+
+  in_turn = if turn is some(circle) {
+    failing_part(glider.strength(circle.speed), circle.load)
+  } else {
+    none
+  }
+
+  Verdict {
+    stalled: failing_part(glider.stall(), 1.15 + 0.02 * gust),
+    overloaded: in_turn,
+    falls_short: false,
+    carries_on: turn is not none and in_turn is none,
+  }
+}
+
+spec fn failing_part(limit: Limit, asked: F64) -> Part? {
+  if asked <= limit.most { none } else { limit.part }
 }
