@@ -11,7 +11,14 @@ pub fn next_friday(now: Moment) -> Date {
 }
 
 // When a tunnel test that's bought now comes back.
-pub fn next_morning(now: Moment) -> Moment { time.date(now).start_of_day() + 30h }
+pub fn next_morning(now: Moment) -> Moment {
+  // It's 06:00 on the next day.
+  claim if 0 <= now.ms() < 253_402_300_800_000 {
+    result.ms() == (now.ms() / 86_400_000 + 1) * 86_400_000 + 6 * 3_600_000
+  }
+
+  time.date(now).start_of_day() + 30h
+}
 
 fn days_after(date: Date, days: Int) -> Date {
   date.plus_days(days) else panic("the clock is before the year 9999")

@@ -2,6 +2,7 @@
 import json { Json }
 import server/store
 import ./calendar
+import ./glider { Glider }
 import ./reports { DragReport, LoadReport, StallReport }
 import ./week { Week }
 import ./wing { Wing }
@@ -36,6 +37,7 @@ pub Test is store.Row
 
 pub fn Test.report_at(self, now: Moment) -> Report? {
   claim (result is none) == (now < @ready_at)
+  claim if result is some(shown) { shown == @report }
 
   if now >= @ready_at { @report } else { none }
 }
@@ -73,6 +75,23 @@ pub fn Account.buy(edit self, id: Str, kind: Kind, shape: Wing, current: Week, n
 
   // Nobody pays for a result that comes too late to change their entry.
   claim if succeeds { @tests[@tests.size - 1].ready_at < current.closes_at }
+
+  // It's the test that was ordered, of that wing in the materials that it would fly with. The
+  // weather plays no part in it.
+  claim if succeeds {
+    @tests.last() is some(bought)
+      and bought.kind == kind
+      and bought.shape == shape
+      and bought.ready_at == calendar.next_morning(now)
+      and match kind {
+        :drag => bought.report is :drag(report)
+          and report == reports.drag_report(Glider(shape, current.hidden().batch))
+        :stall => bought.report is :stall(report)
+          and report == reports.stall_report(Glider(shape, current.hidden().batch))
+        :load => bought.report is :load(report)
+          and report == reports.load_report(Glider(shape, current.hidden().batch))
+      }
+  }
 
   ready_at = calendar.next_morning(now)
   if not current.is_open(now) or ready_at >= current.closes_at { fail Refusal.too_late }

@@ -48,8 +48,12 @@ pub fn Week.fly(self, shape: Wing) -> Flight {
 
 pub data Revealed { course: List<Leg>, batch: Materials }
 
+// What the week will reveal. Only a claim can ask before it has closed.
+pub spec fn Week.hidden(self) -> Revealed { Revealed { course: @air.legs, batch: @batch } }
+
 pub fn Week.revealed(self) -> Revealed? {
   claim (result is none) == not @is_closed
+  claim if result is some(shown) { shown == @hidden() }
 
   if @is_closed { Revealed { course: @air.legs, batch: @batch } } else { none }
 }
