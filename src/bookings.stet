@@ -35,6 +35,13 @@ fn describe(bought: Test, now: Moment) -> TestResponse {
   }
 }
 
+// Until they're due, two tests that differ only in their results are shown alike.
+pub proof fn pending_tests_look_alike(one: Test, other: Test, now: Moment) {
+  require one.id == other.id and one.kind == other.kind and one.price == other.price
+  require one.shape == other.shape and now < one.ready_at == other.ready_at
+  claim describe(one, now) == describe(other, now)
+}
+
 data TestsResponse is Json { credits_left: Int, prices: Map<Text, Int>, tests: List<TestResponse> }
 
 fn list(caller: SignedIn<Text>, request: Request, friday: Date) -> TestsResponse {

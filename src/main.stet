@@ -40,6 +40,10 @@ claim never uses access.fly_entry except [friday.close_week]
 // Only a test that's paid for is built from the week's real materials.
 claim never uses Week.build except [tunnel.Account.buy]
 
+// Any other route could buy with a new account that it never saves, or ask for tomorrow's report.
+claim never uses tunnel.Account.buy except [bookings.buy]
+claim never uses tunnel.Test.report_at except [bookings.describe]
+
 fn add_routes(edit router: http.Router<Text>) {
   accounts.add_routes(edit router)
   teams.add_routes(edit router)

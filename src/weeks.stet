@@ -42,13 +42,28 @@ data WeekResponse is Json {
 }
 
 fn show(_: SignedIn<Text>, request: Request, friday: Date) -> WeekResponse {
-  database.read(request, state => {
-    found = error.found(state.weeks.get(friday))
-    revealed = found.revealed()
-    WeekResponse {
-      announced: format.Flat(announce(friday, found)),
-      course: revealed?.course,
-      materials: revealed?.batch,
-    }
-  })
+  database.read(request, state => describe(friday, error.found(state.weeks.get(friday))))
+}
+
+fn describe(friday: Date, found: Week) -> WeekResponse {
+  // What's shown after the deadline is what the entries flew through.
+  claim if found.is_closed {
+    result.course == some(found.hidden().course) and result.materials == some(found.hidden().batch)
+  }
+
+  revealed = found.revealed()
+  WeekResponse {
+    announced: format.Flat(announce(friday, found)),
+    course: revealed?.course,
+    materials: revealed?.batch,
+  }
+}
+
+// Until they close, two weeks with the same deadline and outline are listed and shown alike,
+// whatever their exact weather and materials.
+pub proof fn open_weeks_look_alike(friday: Date, one: Week, other: Week) {
+  require not one.is_closed and not other.is_closed
+  require one.closes_at == other.closes_at and one.outline() == other.outline()
+  claim identical(announce(friday, one), announce(friday, other))
+  claim identical(describe(friday, one), describe(friday, other))
 }
