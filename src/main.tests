@@ -521,6 +521,21 @@ test "an old session needs the password to delete the account" {
   })
 }
 
+test "an intern who deletes their account leaves the team's work and charges as they were" {
+  with_server(() => {
+    ann = busy_team("ann")
+    amy = add_teammate(ann, "amy")
+    expect ann.delete("/me").status() == 204
+    wait(1m)
+    expect amy.get("/team").json_at("members") == `["amy"]` and credits(amy) == 4
+
+    // Whoever takes the name next isn't on the team.
+    expect sign_up("ann").get("{this_week}/tests").status() == 403
+    wait_until("2027-03-05T16:00:10")
+    expect has_true_log(amy, trainer())
+  })
+}
+
 fn open_week(intern: TestClient) -> Text {
   "/weeks/{intern.get("/weeks").text_at("weeks.0.friday")}"
 }

@@ -84,6 +84,21 @@ fn check_leg(shape: Wing, batch: Materials, leg: Leg, flown: FlownLeg) {
   expect gliding + regained / (rate + 0.005) - 1.0 <= time
   expect time <= gliding + regained / (rate - 0.005) + 1.0
 
+  // Each cause has its own share, and not just the right total.
+  (causes, drag, core) = (flown.causes, glider.drag(speed), F64(leg.thermal_m_s))
+  through_air = speed * gliding
+  for (logged, force) in [
+    (causes.induced_drag, drag.induced),
+    (causes.profile_drag, drag.profile),
+    (causes.fuselage_drag, drag.fuselage),
+  ] {
+    expect is_near(F64(logged), through_air * force / glider.weight() / core, 0.051)
+  }
+
+  expect is_near(F64(causes.cruising), 1000.0 * F64(leg.distance_km) / speed, 0.051)
+  expect is_near(F64(causes.cruising + causes.wind), gliding, 0.101)
+  expect is_near(F64(causes.sinking_air), gliding * F64(leg.sinking_air_m_s) / core, 0.051)
+
   // No stall or overload goes unreported, and no stall is made up.
   asked = 1.15 + 0.02 * F64(leg.gust_m_s)
   stalls = glider.line.strips.any(strip => strip.lift(asked) > batch.max_lift(strip.width))

@@ -66,6 +66,20 @@ test "a week keeps its weather, and closes only at its deadline" {
   expect not is_allowed("olga", state => state.weeks.remove(friday), deadline)
 }
 
+test "a week can't begin closed, or be reopened" {
+  next = Date { ..friday, day: 12 }
+  var closed = Week.draw(deadline + 168h)
+  closed.close()
+  expect is_allowed("", state => state.weeks.put(next, Week.draw(deadline + 168h)))
+  expect not is_allowed("", state => state.weeks.put(next, closed))
+
+  open = Week.draw(deadline)
+  expect not is_allowed("", state => state.weeks.put(friday, open), deadline, state => {
+    state.weeks.put(friday, open)
+    close(edit state)
+  })
+}
+
 fn put_account(edit state: State, kinds: [Kind]) {
   state.accounts.put((friday, "kites"), Private("kites", account_with(kinds, state)))
 }
@@ -117,6 +131,13 @@ test "a flight never changes" {
   expect not is_allowed("", state => state.flights.remove((friday, "kites")), deadline, state => {
     enter(edit state)
     fly(edit state, trainer())
+  })
+}
+
+test "a flight isn't replaced, even by its entry's true one" {
+  expect not is_allowed("", state => fly(edit state, trainer()), deadline, state => {
+    enter(edit state)
+    fly(edit state, hook())
   })
 }
 
