@@ -84,22 +84,41 @@ stalls, and says how much was lost to the winner on each leg. Its `faults` name 
 
 ## How sure it is
 
-**Proved**
-- Every leg's thermal, wind and gust are within the announced outline. A week's weather and materials never
-  change, and it gives out its exact course only once it has closed, which is never before its deadline.
-- A test takes exactly its price, and a refusal takes nothing. A team's credits left and spent add up to
-  what it was granted, and no test is refunded or replaced. A result is held back until its `ready_at`.
+**Proved,** for calls that don't panic, and taking the store's own code on trust:
+- **Same air.** No route or job can save a flight that isn't its entry's wing, flown leg by leg through
+  the course and with the batch that its week reveals. A flight is never changed, and the times saved
+  for the standings are its own. Friday's job leaves no entry out. That it runs is only tested.
+- Every leg's thermal, wind and gust are within the announced outline. A week's weather and materials
+  never change, and it closes no sooner than its deadline. Until then, two weeks with the same deadline
+  and outline are listed and shown alike. That no other reply gives them away is only tested.
+- A test takes exactly its price, and a refusal takes nothing. A test of a saved wing is refused only
+  for too few credits or too little time. A team's credits left and spent add up to what it was granted,
+  and no test is refunded or replaced. That the route saves the purchase is only tested.
+- A test's result is the kind of report that was ordered, on that wing built from the week's batch. It's
+  due at 06:00 the next day, and until then a test is shown alike whatever its result. The figures in a
+  report are only tested.
 - A team's wings, tests, entries and logs are read only for someone on that team, or by Friday's job and
-  the store's rules. Only that team changes the first three, and its entry only before the deadline. Only
-  an organizer seats people, so the organizer is trusted not to seat a spy.
-- Each stall and overload that a flight records is in the log with its leg and its part, and a part is the
-  two neighboring stations around the worst place. Finding the faults and that place is only tested.
-- The log's causes add up to its times, and its legs to the whole.
-- The points formula gives a finisher more than anyone who came down, and a faster one no fewer than a slower.
+  the store's rules. Only that team changes the first three, and its entry only before the deadline.
+  Only an organizer seats people, so the organizer is trusted not to seat a spy. That no count or
+  refusal gives a team's work away is only tested.
+- At the speed and bank that the pilot chose, a leg records each stall and overload and makes none up,
+  even if it ends the flight. A glider that reaches the thermal, has a circle that climbs and isn't
+  overloaded carries on. Each fault is in the log with its leg and its part, and a part is the two
+  neighboring stations around the worst place. The pilot's choices, the wing's limits and that place are
+  only tested.
+- The log's causes add up to its times, and its legs to the whole. Each cause's share is only tested.
+- The points formula gives a finisher more than anyone who came down, and a faster one no fewer than a
+  slower.
 
-**Checked at every change:** each saved flight is its entry's wing flown through its week's air, and is
-never changed. A week closes only with every entry flown, and the standings have the flights' own times.
+**Checked at every change:** the rules above on what's saved, and that a week closes only with every
+entry flown.
 
-**Only tested:** the physics (against Glauert's figures, a horseshoe-vortex model and hand calculations),
-the timetable, places and league totals, that the routes send what these functions return, and that crashes, retries and races charge a test once and fly
-each entry once.
+**Only tested**
+- The physics, against Glauert's figures, a horseshoe-vortex model and hand calculations, and each leg's
+  speed, bank, faults and ending, against a plain model of the rules (src/rulebook.tests).
+- That no reply depends on a secret. The server is run twice, and has to send outsiders the same bytes
+  whatever another team's wings, entry, tests or log are, and whatever a week's hidden weather and
+  materials or a pending result are. The routes that change accounts and teams are tried only with an
+  entry and a test as the secret, and how long a reply takes isn't compared.
+- The deadline's day and time, places and league totals, that the routes send what these functions
+  return, and that crashes, retries and races charge a test once and fly each entry once.
