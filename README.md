@@ -91,9 +91,10 @@ stalls, and says how much was lost to the winner on each leg. Its `faults` name 
 - Every leg's thermal, wind and gust are within the announced outline. A week's weather and materials
   never change, and it closes no sooner than its deadline. Until then, two weeks with the same deadline
   and outline are listed and shown alike. That no other reply gives them away is only tested.
-- A test takes exactly its price, and a refusal takes nothing. A test of a saved wing is refused only
-  for too few credits or too little time. A team's credits left and spent add up to what it was granted,
-  and no test is refunded or replaced. That the route saves the purchase is only tested.
+- A test takes exactly its price, and a refusal takes nothing. The tunnel refuses only for too few
+  credits or too little time. A team's credits left and spent add up to what it was granted, and no test
+  is refunded or replaced. That the route finds the right wing and week, and saves the purchase, is only
+  tested.
 - A test's result is the kind of report that was ordered, on that wing built from the week's batch. It's
   due at 06:00 the next day, and until then a test is shown alike whatever its result. The figures in a
   report are only tested.
