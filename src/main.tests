@@ -114,6 +114,19 @@ test "an organizer seats, moves and removes an intern" {
   })
 }
 
+fn join_as(name: Str) -> Reply {
+  anonymous()
+    .post("/join", json.object().put("name", name).put("password", "lift over drag").finish())
+}
+
+test "an email address is refused as a name, since nobody can confirm it" {
+  with_server(() => {
+    refusal = join_as("ann@center.example")
+    expect refusal.status() == 400 and refusal.text_at("error") == "bad_name"
+    expect join_as("Ann Lee").text_at("name") == "Ann Lee"
+  })
+}
+
 test "a team's wings are saved for that team alone" {
   with_server(() => {
     (ann, bo) = (new_team("ann"), new_team("bo"))
