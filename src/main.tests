@@ -127,6 +127,30 @@ test "an email address is refused as a name, since nobody can confirm it" {
   })
 }
 
+// Names may be refused, but one that's accepted mustn't leave its owner without a team.
+fn check_seating(names: [Text]) {
+  olga = log_in("olga")
+  team = add_team(olga, "Kites").text_at("id")
+  for name in names {
+    joined = join_as(name)
+    if joined.status() is 400 | 409 { continue }
+
+    (intern, seat) =
+      (anonymous().with_login(joined), "/teams/{team}/members/{name.percent_encode()}")
+    expect olga.put(seat, "").status() == 204 and intern.get("/team").text_at("id") == team
+    expect olga.delete(seat).status() == 204 and intern.get("/team").status() == 403
+  }
+}
+
+test "whoever can sign up can be seated and removed by that name" (names: [Text; 3]) {
+  with_server(() => check_seating(names))
+}
+
+test "so can someone with any punctuation in their name" {
+  marks = `!"#$%&'()*+,-./:;<=>?@[\]^_{|}~ é`.char_list()
+  with_server(() => check_seating(marks.flat_map(mark => ["{mark}a", "a{mark}b", "a{mark}"])))
+}
+
 test "a team's wings are saved for that team alone" {
   with_server(() => {
     (ann, bo) = (new_team("ann"), new_team("bo"))
