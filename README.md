@@ -43,7 +43,7 @@ Entries close and fly on Friday at 16:00 UTC, and the next week opens.
 
 | Route | Who | What |
 |-|-|-|
-| `POST /join`, `POST /login` | Anyone | Get a token, with a `name` and a `password` |
+| `POST /join`, `POST /login` | Anyone | Get a token, with a `name` that isn't an email address, and a `password` |
 | `POST /logout`, `DELETE /me` | Members | End the session, or delete the account |
 | `GET /weeks`, `GET /weeks/:friday` | Members | The outline, and after the flight the exact course and materials |
 | `GET /weeks/:friday/standings`, `GET /league` | Members | Places and points, for a week or for all of them |
