@@ -41,6 +41,16 @@ test "the reported gusts are the ones that stall and break the wing in flight" {
   expect pilot.fly(slender, handbook, [gusty(breaking + 0.1)]).ending is :overloaded(_)
 }
 
+test "a wing stands a gust of exactly the reported strength" {
+  pointed = wing_of([(0, 1.5, 0), (8, 0.4, 0)])
+  stalling = analyze(pointed).stall.stalling_gust_m_s
+  slender = wing_of([(0, 1.1, 0), (5, 0.85, 0), (10, 0.4, -1)])
+  breaking = analyze(slender).load.speeds[7].breaking_gust_m_s
+  stalls = pilot.fly(pointed, handbook, [gusty(stalling)]).legs[0].stall is not none
+  breaks = pilot.fly(slender, handbook, [gusty(breaking)]).ending is not :finished
+  expect (stalls, breaks) == (false, false)
+}
+
 // A plank that's 1 m wide and has no twist loses nothing for being narrow, so each of its figures
 // is in proportion to one of the batch's.
 test "a batch scales the handbook's figures by its percentages" (batch: Materials) {
