@@ -1,7 +1,10 @@
+import ./figures { Tenths }
 import ./materials { handbook }
+import ./reports
 import ./samples {
   Sketch, broad, downwind, fair, hook, is_near, notched, stubby, trainer, wasp, wing_of,
 }
+import ./weather { Gust }
 
 fn time_for(shape: Wing, leg: Leg) -> F64 {
   flight = fly(shape, handbook, [leg])
@@ -68,6 +71,42 @@ test "a wing that can't carry the glider, reach the thermal or climb in it comes
   expect fly(wing_of([(0, 2.5, 0), (3, 2.5, 0)]), handbook, [upwind]).ending is :out_of_height
   feeble = Leg { ..fair, thermal_m_s: 1.8, thermal_radius_m: 100 }
   expect fly(wing_of([(0, 2.5, 0), (15, 1.2, -3)]), handbook, [feeble]).ending is :no_climb
+}
+
+// The gusts that a leg can have on either side of a limit, and the weakest and strongest.
+fn gusts_around(limit: Tenths) -> List<Gust> {
+  [4, limit - 0.1, limit, limit + 0.1, 12].filter_map(gust => Gust.of(gust))
+}
+
+// Few generated wings have a limit that's within the weather's range, so two others are tried too.
+test "a wing stalls or is overloaded just when the gust is over its report's" (
+  sketch: Sketch,
+  batch: Materials,
+) {
+  pointed = wing_of([(0, 1.5, 0), (8, 0.4, 0)])
+  slender = wing_of([(0, 1.1, 0), (5, 0.85, 0), (10, 0.4, -1)])
+  glider = Glider(each(sketch.wing(), pointed, slender), batch)
+
+  stalling = reports.stall_report(glider).stalling_gust_m_s
+  for gust in gusts_around(stalling) {
+    stalls = plan_climb(glider, Leg { ..fair, gust_m_s: gust }).stall is not none
+    expect stalls == (gust > stalling)
+  }
+
+  for row in reports.load_report(glider).speeds {
+    for gust in gusts_around(row.breaking_gust_m_s) {
+      expect breaks(glider, F64(row.speed_m_s), gust) == (gust > row.breaking_gust_m_s)
+    }
+  }
+}
+
+fn breaks(glider: Glider, speed: F64, gust_m_s: Gust) -> Bool {
+  path = Path { speed, seconds: 300.0, height: 500.0 }
+  _ = check_glide(glider, Leg { ..fair, gust_m_s }, path) catch ending {
+    return ending is :overloaded(_) | :stalled_and_overloaded(_, _)
+  }
+
+  false
 }
 
 // Works the leg out again from what its log says was flown.
