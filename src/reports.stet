@@ -38,6 +38,9 @@ pub fn drag_report(glider: Glider) -> DragReport {
   }
 }
 
+// A leg's gust is in tenths too, so it's over this figure just when it's over the exact limit.
+fn strongest_gust(limit: F64) -> Tenths { rounded(limit, :floor) }
+
 pub data StallReport is Json {
   max_lift: Thousandths,
   stalling_gust_m_s: Tenths,  // It stalls in a thermal if the leg's gust is stronger than this.
@@ -48,7 +51,7 @@ pub fn stall_report(glider: Glider) -> StallReport {
   limit = glider.stall()
   StallReport {
     max_lift: rounded(limit.most),
-    stalling_gust_m_s: rounded((limit.most - circling_lift) / lift_per_gust),
+    stalling_gust_m_s: strongest_gust((limit.most - circling_lift) / lift_per_gust),
     part: limit.part,
   }
 }
@@ -69,7 +72,9 @@ pub fn load_report(glider: Glider) -> LoadReport {
       LoadAtSpeed {
         speed_m_s,
         breaking_load_g: rounded(limit.most),
-        breaking_gust_m_s: rounded((limit.most - 1.0) / glider.load_per_gust(F64(speed_m_s))),
+        breaking_gust_m_s: strongest_gust(
+          (limit.most - 1.0) / glider.load_per_gust(F64(speed_m_s))
+        ),
         part: limit.part,
       }
     }),
