@@ -1,6 +1,7 @@
 import ./materials { handbook }
 import ./pilot
 import ./samples { fair, hook, paddle, tight, trainer, wasp, wing_of }
+import ./weather { Leg }
 
 test "a clean flight has no faults, and names its biggest loss" {
   page = write_up(pilot.fly(trainer(), handbook, [fair, fair]))
@@ -14,6 +15,12 @@ test "each stall is written up with its part of the span" {
   expect page.faults[0].note
     == "While circling, the wing stalled 6.99 m from the root, between stations 2 and 3. "
       + "It needed a lift of 1.27, and had 1.23. That cost 89.9 m of height, and 62.0 s in all."
+}
+
+test "a near miss says that the wing had less than it needed" {
+  pointed = wing_of([(0, 1.5, 0), (8, 0.4, 0)])
+  page = write_up(pilot.fly(pointed, handbook, [Leg { ..fair, gust_m_s: 9.6 }]))
+  expect page.faults[0].asked > page.faults[0].limit
 }
 
 test "an overload is written up with its part of the span" {
