@@ -91,6 +91,9 @@ fn fly_leg(glider: Glider, leg: Leg) -> FlownLeg {
 }
 
 fn exceeded(limit: Limit, asked: F64, phase: Phase) -> Fault? {
+  // However near the miss, the figures in the log show it.
+  claim if result is some(fault) { fault.asked > fault.limit }
+
   if asked <= limit.most { return none }
   Fault { phase, asked: rounded(asked), limit: rounded(limit.most), part: limit.part }
 }

@@ -155,8 +155,8 @@ fn check_flight(shape: Wing, batch: Materials, course: [Leg]) {
     :finished | :out_of_height | :no_climb => []
   }
 
-  for fault in faults {
-    expect fault.asked >= fault.limit and fault.part == shape.part_at(fault.part.worst_at_m)
+  for fault in faults + flight.legs.filter_map(flown => flown.stall?.fault) {
+    expect fault.asked > fault.limit and fault.part == shape.part_at(fault.part.worst_at_m)
   }
 }
 
