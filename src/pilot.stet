@@ -1,6 +1,6 @@
 // The pilot who flies every glider. They read the air perfectly, and choose the fastest bank and
 // speed, but don't know where the wing will stall or break. That's the designer's job.
-import ./figures { rounded }
+import ./figures { Hundredths, rounded }
 import ./flight_log { Causes, Climb, Ending, Fault, Flight, FlownLeg, Glide, Phase, Stall }
 import ./glider { Glider, Limit, gravity }
 import ./materials { Materials }
@@ -95,7 +95,8 @@ fn exceeded(limit: Limit, asked: F64, phase: Phase) -> Fault? {
   claim if result is some(fault) { fault.asked > fault.limit }
 
   if asked <= limit.most { return none }
-  Fault { phase, asked: rounded(asked), limit: rounded(limit.most), part: limit.part }
+  had: Hundredths = rounded(limit.most, :floor)
+  Fault { phase, asked: max(rounded<Hundredths>(asked), had + 0.01), limit: had, part: limit.part }
 }
 
 fn overloaded_after(stall: Fault?, overload: Fault) -> Ending {
