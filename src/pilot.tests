@@ -63,6 +63,15 @@ test "an overload names its part, and ends the flight on that leg" {
   expect fly(wasp(), handbook, [fair]).ending is :overloaded(waist) and waist.part.worst_at_m == 3
 }
 
+// At 50 m/s, its twist alone would bend the tip down too far. But in flight the lift holds it up,
+// and the spar is at 95% of its strength in level flight and about 60% in this gust.
+test "a washed-out wing isn't overloaded by a load that it never meets" {
+  washed_out = wing_of([(0, 1.2, 0), (4, 0.9, 1), (8, 0.47, -2.5), (12, 0.37, -5.5)])
+  fast = Leg { ..fair, headwind_m_s: 9, gust_m_s: 4, thermal_m_s: 5.5, thermal_radius_m: 260 }
+  flight = fly(washed_out, handbook, [fast])
+  expect flight.ending is :finished and flight.legs[0].glide.speed_m_s == 50
+}
+
 test "a wing that can't carry the glider, reach the thermal or climb in it comes down" {
   expect fly(notched(), handbook, [downwind]).ending is :stalled(fault) and fault.phase is :gliding
   tiny = wing_of([(0, 0.15, 0), (3, 0.15, 0)])
