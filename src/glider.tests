@@ -1,5 +1,6 @@
 import ./materials { handbook }
 import ./samples { Sketch, is_near, trainer, wing_of }
+import ./wing { Twist }
 
 test "a plank weighs what its materials do" {
   expect is_near(Glider(wing_of([(0, 1, 0), (5, 1, 0)]), handbook).wing_mass, 100.0, 1e-6)
@@ -72,6 +73,32 @@ test "at the breaking load, the named part is the most strained" (
     strains.first_where(((at, _)) => at == limit.part.worst_at_m) else panic("it's there")
   expect strains.all(((_, other)) => other <= named + 1e-6)
   expect is_near(named, 1.0, 1e-6) or (limit.most == 0.0 and named >= 1.0)
+}
+
+test "any spar is said to give way just where and when it would" (
+  sketch: Sketch,
+  batch: Materials,
+) {
+  check_strength(Glider(sketch.wing(), batch), each(22.0, 35.0, 50.0))
+}
+
+// Few generated wings have a twist that bends them about as much as their lift does.
+test "so is a slender, twisted one" (middle: Twist, tip: Twist, batch: Materials) {
+  glider = Glider(wing_of([(0, 1.2, 0), (6, 0.6, middle), (12, 0.35, tip)]), batch)
+  for speed in 22..=50 by 4 { check_strength(glider, F64(speed)) }
+}
+
+// A glider meets every load from 1 g up to its gust's or its turn's, and no other.
+fn check_strength(glider: Glider, speed: F64) {
+  limit = glider.strength(speed)
+  expect strain(glider, F64(limit.part.worst_at_m), speed, max(limit.most, 1.0)) >= 1.0 - 1e-6
+
+  // And it isn't said to hold where it wouldn't.
+  if limit.most >= 1.0 {
+    for at in glider.shape.places_along() {
+      for load in [1.0, limit.most] { expect strain(glider, F64(at), speed, load) <= 1.0 + 1e-6 }
+    }
+  }
 }
 
 // The share of the spar's strength that's in use, from the whole load at once.
