@@ -34,5 +34,7 @@
 - Gliders that come down are placed after the finishers, by legs flown and then by time. Ties share a place.
 - A leg that ends the flight has no times in the log. If the wing both stalled and was overloaded on it,
   the log names both.
+- The spar has to bear every load from level flight up to the gust's or the turn's. Gusts are upward
+  only. A breaking load of 0 means that the wing gives way even in level flight at that speed.
 - The pilot circles at the same lift on every wing, and wider only after a stall. A very stubby wing can
   climb better that way, so its stall may give time back, or be what keeps it up.

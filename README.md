@@ -74,7 +74,7 @@ every glider, at the fastest speed (22 to 50 m/s) and bank for it, with no regar
 - If a leg's gust is over the wing's `stalling_gust_m_s`, it stalls in the thermal. That costs 20 m of
   height at the root and up to 100 m at the tip, and then it has to circle wider.
 - If the gust is over its `breaking_gust_m_s` at the speed flown, it's overloaded, and the flight ends.
-  Strong thermals mean fast glides.
+  Strong thermals mean fast glides. A steep turn can overload it too, and so can its twist at speed.
 - The flight also ends if it stalls in a glide, loses 1,200 m before a thermal, or can't climb in one.
 
 **The log** splits each leg's time into cruising, wind, three kinds of drag, sinking air, circling and

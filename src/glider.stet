@@ -118,10 +118,14 @@ pub fn Glider.strength(self, speed: F64) -> Limit {
   Limit { most: max(weakest.breaking_load(speed), 0.0), part: @shape.part_at(weakest.at) }
 }
 
-// This is below 0 if the twist alone is too much, and the further below, the worse that is.
+// This is below 0 if the twist is too much even in level flight, where the lift may offset it. The
+// further below, the worse that is.
 fn Cut.breaking_load(self, speed: F64) -> F64 {
   from_twist = @moment_per_pascal * pressure(speed)
-  if from_twist.abs() >= @strength { return 1.0 - from_twist.abs() / @strength }
+  in_level_flight = from_twist + @moment_per_g
+  if from_twist.abs() >= @strength and in_level_flight.abs() >= @strength {
+    return 1.0 - from_twist.abs() / @strength
+  }
 
   // A wide, heavy tip can weigh more than it lifts, and then a load bends it down.
   spare = if @moment_per_g < 0.0 { @strength + from_twist } else { @strength - from_twist }

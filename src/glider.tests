@@ -68,7 +68,11 @@ test "at the breaking load, the named part is the most strained" (
 ) {
   (glider, speed) = (Glider(sketch.wing(), batch), each(25.0, 50.0))
   limit = glider.strength(speed)
-  strains = glider.shape.places_along().map(at => (at, strain(glider, F64(at), speed, limit.most)))
+
+  // No glider flies below 1 g, so there a place counts only if it gives way in level flight.
+  places = glider.shape.places_along()
+    .filter(at => limit.most >= 1.0 or strain(glider, F64(at), speed, 1.0) >= 1.0 - 1e-6)
+  strains = places.map(at => (at, strain(glider, F64(at), speed, limit.most)))
   (_, named) =
     strains.first_where(((at, _)) => at == limit.part.worst_at_m) else panic("it's there")
   expect strains.all(((_, other)) => other <= named + 1e-6)

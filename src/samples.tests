@@ -44,9 +44,8 @@ pub fn wasp(name: Str = "Wasp") -> Wing {
 // Its outer half is twisted up, so that stalls in every thermal.
 pub fn hook(name: Str = "Hook") -> Wing { wing_of([(0, 1.4, 0), (4, 1.15, 0), (8, 0.5, 4)], name) }
 
-// Its narrow root stalls in a thermal. It lasts a slow glide, but its twist breaks it in a fast
-// turn.
-pub fn paddle() -> Wing { wing_of([(0, 0.7, 5), (5.1, 0.9, 4), (10.2, 1.1, -6)]) }
+// It stalls in a thermal. Its narrow root lasts a gentle glide, but breaks in a steep turn.
+pub fn paddle() -> Wing { wing_of([(0, 0.7, 2), (5.1, 0.9, 4), (10.8, 1.1, -6)]) }
 
 // A notch that's twisted up stalls even in a glide, and isn't overloaded by a light gust.
 pub fn notched() -> Wing { wing_of([(0, 2.1, -6), (3.9, 0.4, 6), (7.8, 2.5, -2)]) }
