@@ -1,11 +1,17 @@
 // Places and points for one Friday.
-import ./flight_log { Flight, Seconds }
+import ./flight_log { Flight, Seconds, exact_total }
 import ./weather { leg_count }
 
 // The public side of a flight: its time for each leg that it completed.
 pub data Run { splits: List<Seconds> } where splits.size <= leg_count
 
-pub fn Run.new(flight: Flight) -> Run { Run { splits: flight.legs.map(leg => leg.causes.total()) } }
+pub fn Run.new(flight: Flight) -> Run {
+  // The standings have the same times as the team's log.
+  claim result.splits.size == flight.legs.size
+  claim every i, leg in flight.legs { result.splits[i].units == exact_total(leg.causes) }
+
+  Run { splits: flight.legs.map(leg => leg.causes.total()) }
+}
 
 pub fn Run.is_finished(self) -> Bool { @splits.size == leg_count }
 pub fn Run.time(self) -> Seconds { @splits.sum() }

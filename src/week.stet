@@ -28,6 +28,9 @@ pub fn Week.is_open(self, now: Moment) -> Bool {
   // Nobody acts on weather that's been revealed, or after the deadline.
   claim if result { @revealed() is none and now < @closes_at }
 
+  // And nobody is turned away sooner.
+  claim if @revealed() is none and now < @closes_at { result }
+
   not @is_closed and now < @closes_at
 }
 
