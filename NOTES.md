@@ -9,6 +9,17 @@
 - **What can a tunnel tell that the free analysis can't?** Each week's wings are built from a batch of
   materials that differs from the handbook. The analysis uses the handbook. The tunnel and the flight
   use the batch.
+- **Should the organizer be kept out of the teams?** She can seat herself or a spare account on any team,
+  read its results and leave, and the team isn't told. For now she's trusted.
+- **Should the last organizer be able to leave?** She can delete her account like anyone else. Nobody can
+  then make teams until the server is started with a new `ORGANIZER_NAME`, since the old one isn't reused.
+- **Should interns sign up by email address?** That would need mail, to confirm the address. Without it a
+  stranger could pass for its owner, so addresses are refused. Other names aren't checked either, so the
+  organizer should ask an intern for theirs.
+- **May a stall save time?** The pilot circles at the same lift on every wing, and wider only after a
+  stall. A very stubby wing can climb better that way, so its stall may give time back (135 s of a
+  4,785 s leg, in one case), or be what keeps it up. A pilot who chose the lift too would end that, but
+  would change every wing's times.
 
 ## Rules that must always hold
 1. **Same air.** Every entry meets the same rising air and wind, and it's within the outline that was
@@ -36,5 +47,4 @@
   the log names both.
 - The spar has to bear every load from level flight up to the gust's or the turn's. Gusts are upward
   only. A breaking load of 0 means that the wing gives way even in level flight at that speed.
-- The pilot circles at the same lift on every wing, and wider only after a stall. A very stubby wing can
-  climb better that way, so its stall may give time back, or be what keeps it up.
+- A report's stalling and breaking gusts are rounded down, and so is the limit in a log's fault.

@@ -117,9 +117,12 @@ entry flown.
 **Only tested**
 - The physics, against Glauert's figures, a horseshoe-vortex model and hand calculations, and each leg's
   speed, bank, faults and ending, against a plain model of the rules (src/rulebook.tests).
+- That a wing stalls or breaks just when the gust is over its report's, and that a spar is said to give
+  way only where and when it would.
 - That no reply depends on a secret. The server is run twice, and has to send outsiders the same bytes
   whatever another team's wings, entry, tests or log are, and whatever a week's hidden weather and
   materials or a pending result are. The routes that change accounts and teams are tried only with an
   entry and a test as the secret, and how long a reply takes isn't compared.
+- That whoever can sign up can be seated.
 - The deadline's day and time, places and league totals, that the routes send what these functions
   return, and that crashes, retries and races charge a test once and fly each entry once.
