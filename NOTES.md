@@ -1,25 +1,7 @@
 # Notes
 
 ## Open questions
-- **Who makes the teams?** The spec doesn't say. If anyone could, a spare team would mean spare
-  tunnel tests, so an organizer makes them and seats the interns.
-- **Whose night, and whose Friday?** All times are UTC. A center far from Greenwich will want its own
-  time zone.
-- **What are tests bought with?** Credits, of which every team gets the same number each week.
-- **What can a tunnel tell that the free analysis can't?** Each week's wings are built from a batch of
-  materials that differs from the handbook. The analysis uses the handbook. The tunnel and the flight
-  use the batch.
-- **Should the organizer be kept out of the teams?** She can seat herself or a spare account on any team,
-  read its results and leave, and the team isn't told. For now she's trusted.
-- **Should the last organizer be able to leave?** She can delete her account like anyone else. Nobody can
-  then make teams until the server is started with a new `ORGANIZER_NAME`, since the old one isn't reused.
-- **Should interns sign up by email address?** That would need mail, to confirm the address. Without it a
-  stranger could pass for its owner, so addresses are refused. Other names aren't checked either, so the
-  organizer should ask an intern for theirs.
-- **May a stall save time?** The pilot circles at the same lift on every wing, and wider only after a
-  stall. A very stubby wing can climb better that way, so its stall may give time back (135 s of a
-  4,785 s leg, in one case), or be what keeps it up. A pilot who chose the lift too would end that, but
-  would change every wing's times.
+None.
 
 ## Rules that must always hold
 1. **Same air.** Every entry meets the same rising air and wind, and it's within the outline that was
@@ -32,8 +14,24 @@
 5. **Named faults.** If my wing stalls or is overloaded, the log names the responsible part of its span.
 6. **One flight.** The wing that we had entered at the deadline flies once, and its result never changes.
 7. **An honest log.** The causes in my log add up to my time.
+8. **Practice gives nothing away.** It tells us nothing of the real weather, and of the real batch only
+   what our own tests have brought back.
+9. **One way to fly.** A trial or a replay is flown just as Friday's flight is: the same wing, course and
+   materials give the same log.
+10. **Looking is free.** Practicing and replaying change no credits, entries, logs, standings or league points.
 
 ## Other rules
+- Only an organizer makes teams and seats the interns, since a spare team would mean spare tunnel tests.
+- The organizer is trusted. She can seat herself or a spare account on any team, read its results and
+  leave, and the team isn't told.
+- The last organizer can delete her account like anyone else. Her name can't be an organizer's again.
+- Nobody signs up by email address, since no mail is sent to confirm one. Other names aren't checked, so
+  the organizer should ask an intern for theirs.
+- All times are UTC, wherever the center is.
+- Tests are bought with credits, and every team gets the same number each week.
+- The analysis uses the handbook's materials. The tunnel and the flight use the week's batch.
+- The pilot circles at the same lift on every wing, and wider only after a stall, even if a very stubby
+  wing would climb better that way.
 - An intern is on one team at most, and seating them on another moves them. The team keeps its work.
 - Team names are unique, ignoring case. There are at most 500 teams, and a team is never removed.
 - A saved wing can't be edited, only deleted. A team keeps at most 1,000.
@@ -48,3 +46,12 @@
 - The spar has to bear every load from level flight up to the gust's or the turn's. Gusts are upward
   only. A breaking load of 0 means that the wing gives way even in level flight at that speed.
 - A report's stalling and breaking gusts are rounded down, and so is the limit in a log's fault.
+- A week's trials follow from its date and outline alone, so they're the same for every wing, team and
+  request, and after a restart. A team's tests replace only the figures that they measure.
+- Practice's mean time is rounded to the nearest tenth, with a tie going to the even one.
+- Practice counts a fault once in a trial, on however many legs it happens. The most frequent is listed
+  first, then the nearer the root, then stall before overload.
+- A replay may fly any wing that the team has now, even one saved after that Friday.
+- Practice and replays are refused for the first of these that applies: a bad list of wings (400), no team
+  (403 `no_team`), an unknown week (404), practice from the deadline on (409 `too_late`) or a replay
+  before the flight (404 `not_flown`), and an unknown trial or wing, or another team's wing (404).
