@@ -11,6 +11,10 @@ Friday fly through weather that was announced only in outline. Each gets a log o
 It listens on `HOST` and `PORT` (127.0.0.1:8080), and keeps its data in `DATA` (data/). If it's
 called by a domain name, list that in `HOSTS`.
 
+To replace the last organizer, if she has deleted her account or lost its password, restart the server
+with a new `ORGANIZER_NAME` and `ORGANIZER_PASSWORD`. The name has to be one that no member has and no
+organizer has had. The teams and their work stay as they were.
+
 ## A week
 
 An intern signs up, and the organizer puts them on a team:
@@ -72,7 +76,8 @@ week, which don't carry over. A `drag` test costs 1, a `stall` test 2 and a `loa
 **The flight** is eight legs, each a glide of 8 to 15 km and a climb in a thermal. The same pilot flies
 every glider, at the fastest speed (22 to 50 m/s) and bank for it, with no regard for its limits.
 - If a leg's gust is over the wing's `stalling_gust_m_s`, it stalls in the thermal. That costs 20 m of
-  height at the root and up to 100 m at the tip, and then it has to circle wider.
+  height at the root and up to 100 m at the tip, and then it has to circle wider. A very stubby wing
+  can climb better that way, so a stall can give it time back, or even be what keeps it up.
 - If the gust is over its `breaking_gust_m_s` at the speed flown, it's overloaded, and the flight ends.
   Strong thermals mean fast glides. A steep turn can overload it too, and so can its twist at speed.
 - The flight also ends if it stalls in a glide, loses 1,200 m before a thermal, or can't climb in one.

@@ -573,6 +573,21 @@ test "an intern who deletes their account leaves the team's work and charges as 
   })
 }
 
+test "the last organizer is replaced by a restart with a name that's new" {
+  with_server(() => {
+    ann = busy_team("ann")
+    expect log_in("olga").delete("/me").status() == 204
+
+    start(["ORGANIZER_NAME=olga", "ORGANIZER_PASSWORD=olga password"])
+    expect anonymous().post("/login", "name=olga&password=olga+password", :form).status() == 401
+    start(["ORGANIZER_NAME=ann", "ORGANIZER_PASSWORD=ann password"])
+    expect add_team(log_in("ann"), "Owls").status() == 403
+
+    start(["ORGANIZER_NAME=otto", "ORGANIZER_PASSWORD=otto password"])
+    expect add_team(log_in("otto"), "Owls").status() == 201 and credits(ann) == 4
+  })
+}
+
 fn open_week(intern: TestClient) -> Text {
   "/weeks/{intern.get("/weeks").text_at("weeks.0.friday")}"
 }
