@@ -1,5 +1,5 @@
 // Wings and weather for the tests.
-import ./weather { Leg }
+import ./weather { Leg, Outline, Outlook }
 import ./wing { Degrees, Distance, Meters, Station, Twist, Width, Wing }
 
 // Each station is its distance from the root, its width and its twist.
@@ -88,4 +88,11 @@ pub const broad = Leg {
   gust_m_s: 7,
   thermal_m_s: 3.8,
   thermal_radius_m: 240,
+}
+
+pub const blustery = Outline {
+  thermal_m_s: Outlook { called: "moderate", from: 2.6, to: 3.8 },
+  thermal_radius_m: Outlook { called: "narrow", from: 100, to: 150 },
+  headwind_m_s: Outlook { called: "breezy", from: -5, to: 5 },
+  gust_m_s: Outlook { called: "rough", from: 8, to: 12 },
 }

@@ -40,7 +40,7 @@ pub type Weather { pub readonly outline: Outline, pub readonly legs: List<Leg> }
 
 pub Weather is store.Row
 
-fn Outline.covers(self, leg: Leg) -> Bool {
+pub fn Outline.covers(self, leg: Leg) -> Bool {
   @thermal_m_s.from <= leg.thermal_m_s <= @thermal_m_s.to
     and @thermal_radius_m.from <= leg.thermal_radius_m <= @thermal_radius_m.to
     and @headwind_m_s.from <= leg.headwind_m_s <= @headwind_m_s.to
@@ -56,19 +56,26 @@ pub fn draw() -> Weather {
     gust_m_s: one_of([("smooth", 4, 7), ("bumpy", 6, 9.5), ("rough", 8, 12)]),
   }
 
+  Weather { outline, legs: outline.draw_course() }
+}
+
+pub fn Outline.draw_course(self) -> List<Leg> {
+  claim result.size == leg_count
+  claim every leg in result { @covers(leg) }
+
   var legs = List<Leg>()
   for _ in 0..leg_count {
     legs.push(Leg {
       distance_km: between(8, 15),
-      headwind_m_s: outline.headwind_m_s.draw(),
+      headwind_m_s: @headwind_m_s.draw(),
       sinking_air_m_s: between(0, 0.5),
-      gust_m_s: outline.gust_m_s.draw(),
-      thermal_m_s: outline.thermal_m_s.draw(),
-      thermal_radius_m: outline.thermal_radius_m.draw(),
+      gust_m_s: @gust_m_s.draw(),
+      thermal_m_s: @thermal_m_s.draw(),
+      thermal_radius_m: @thermal_radius_m.draw(),
     })
   }
 
-  Weather { outline, legs }
+  legs
 }
 
 fn one_of(choices: [(Str, Tenths, Tenths)]) -> Outlook {

@@ -39,7 +39,7 @@ pub fn Week.close(edit self) { @is_closed = true }
 // Builds a wing from this week's materials, which its figures give away. It's for the tunnel alone.
 pub fn Week.build(self, shape: Wing) -> Glider { Glider(shape, @batch) }
 
-// Only a closed week can be flown, or a trial flight would give its weather away.
+// Only a closed week can be flown, or the flight would give its weather away.
 pub fn Week.fly(self, shape: Wing) -> Flight {
   require @is_closed
 
