@@ -1,5 +1,6 @@
 // Loaded dice, for drawing two weeks that have the same outline and differ in all that's hidden.
-pub type Bias = fair | low | high
+// `moderate` fixes just the outline: moderate, wide thermals on a breezy, bumpy day.
+pub type Bias = fair | low | high | moderate
 
 pub shared type LoadedDice { pub bias: Bias }
 
@@ -12,6 +13,7 @@ pub LoadedDice is Random {
       :fair => Random.below(n)
       :low => 0
       :high => if n <= 3 { 0 } else { n - 1 }
+      :moderate => if 2 <= n <= 3 { 1 } else { Random.below(n) }
     }
   }
 }

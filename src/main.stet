@@ -1,6 +1,7 @@
 // Glider Wing League. NOTES.md lists the rules that must always hold, and README.md says how each
 // is checked.
 import cores
+import net
 import settings
 import system
 import server/auth
@@ -16,6 +17,7 @@ import ./accounts
 import ./bookings
 import ./entries
 import ./friday
+import ./practice
 import ./standings
 import ./state { database, organizer_role }
 import ./teams
@@ -45,6 +47,11 @@ claim never uses tunnel.Account.buy except [bookings.buy]
 claim never uses tunnel.Test.report_at except [bookings.describe]
 
 fn add_routes(edit router: http.Router<Text>) {
+  add_league_routes(edit router)
+  practice.add_routes(edit router)
+}
+
+fn add_league_routes(edit router: http.Router<Text>) {
   accounts.add_routes(edit router)
   teams.add_routes(edit router)
   wings.add_routes(edit router)
@@ -63,28 +70,31 @@ fn sign_in(request: http.SignInRequest) -> auth.SignIn<Text> {
   members.identify_caller(request, database.members())
 }
 
+const http_config = http.Config { max_body: 65_536, staff_role: organizer_role }
+
 // HOSTS lists the names that the server answers to, and DATA is the folder for its data.
 fn main() {
   system.private_file_modes()  // so that this machine's other users can't read what it saves
   host = settings.host("HOST") else "127.0.0.1"
   port = settings.port("PORT") else 8080
-  http_config = http.Config { max_body: 65_536, staff_role: organizer_role }
 
   // Check the settings first, since opening the data may upgrade it, and that can't be undone.
   http_config.validate(host)
-  with saved_state.Store = database.open() {
-    members.add_admin_from_env("ORGANIZER_NAME", "ORGANIZER_PASSWORD", database, organizer_role)
-    database.change(rules.no_caller(), (state, tx) => friday.open_week(edit state, tx.now))
-    cores.each(config.core_count(port), _ => {
-      http.serve(
-        host,
-        port,
-        http_config,
-        sign_in,
-        http.coded_errors,
-        add_routes,
-        store: database.upkeep(),
-      )
-    })
-  }
+  with saved_state.Store = database.open() { serve(host, port, add_routes) }
+}
+
+fn serve(host: Host, port: net.Port, routes: readonly fn(edit http.Router<Text>)) {
+  members.add_admin_from_env("ORGANIZER_NAME", "ORGANIZER_PASSWORD", database, organizer_role)
+  database.change(rules.no_caller(), (state, tx) => friday.open_week(edit state, tx.now))
+  cores.each(config.core_count(port), _ => {
+    http.serve(
+      host,
+      port,
+      http_config,
+      sign_in,
+      http.coded_errors,
+      routes,
+      store: database.upkeep(),
+    )
+  })
 }

@@ -2,11 +2,13 @@
 // 2027-03-01, just after 09:00 UTC.
 import json
 import tasks
-import time
+import time { Date }
 import server/access_test { Customer }
+import server/http { Request, SignedIn }
 import server/request_search
 import server/scenarios { Reply, TestClient, anonymous, as_user, day, kill, start, wait }
 import server/two_worlds
+import server/verbs { Verbs }
 import ./dice { Bias, LoadedDice }
 import ./glider { Glider }
 import ./logbook
@@ -14,7 +16,7 @@ import ./materials { Materials }
 import ./pilot
 import ./reports
 import ./samples { hook, trainer, wasp, wing_of }
-import ./weather { Leg }
+import ./weather { Leg, Outline }
 import ./wing { Wing }
 
 with scenarios
@@ -296,9 +298,42 @@ test "an intern who changes teams leaves the old team's tests behind" {
   })
 }
 
+fn loaded_dice() -> LoadedDice {
+  LoadedDice { bias: Bias.from_name(Env.get("DICE") else "fair") else panic("DICE names a bias") }
+}
+
+const first_friday = Date { year: 2027, month: 3, day: 5 }
+const second_friday = Date { year: 2027, month: 3, day: 12 }
+
+// two_worlds tries every combination of words in a path's inputs, and with more than one input that
+// outgrows the test runner. So it gets the same handlers at paths that leave just the wing to
+// guess.
+fn add_short_paths(edit router: http.Router<Text>) {
+  add_league_routes(edit router)
+  router.read("GET /first-trial/:id", (caller: SignedIn<Text>, request: Request, id: Str) => {
+    practice.show_trial(caller, request, first_friday, id, 1)
+  })
+
+  router.read("GET /second-trial/:id", (caller: SignedIn<Text>, request: Request, id: Str) => {
+    practice.show_trial(caller, request, second_friday, id, 1)
+  })
+}
+
+fn main_with_short_paths() -> u8 {
+  with Random = loaded_dice(), saved_state.Store = (database.open() catch _ { return 1 }) {
+    serve("127.0.0.1", 8090, add_short_paths) catch _ { return 1 }
+  }
+
+  0
+}
+
+fn with_short_paths(scene: fn()) {
+  scenarios.run(main_with_short_paths, settings: organizer_settings, scene)
+}
+
 test "no other team can tell that a test was bought, or a wing entered" {
   set_time_limit(5m)
-  two_worlds.run(with_server, worlds => {
+  two_worlds.run(with_short_paths, worlds => {
     (ann, bo) = (new_team("ann"), new_team("bo"))
     id = save_wing(ann, trainer())
     _ = worlds.secretly(owner: ann, outsiders: [bo, log_in("olga"), anonymous()], () => {
@@ -334,7 +369,7 @@ fn busy_team(name: Str) -> TestClient {
 
 test "no outsider can tell that a team has a wing, an entry or a result" {
   set_time_limit(5m)
-  two_worlds.run(with_server, except: membership_writes, worlds => {
+  two_worlds.run(with_short_paths, except: membership_writes, worlds => {
     (ann, bo, olga) = (new_team("ann"), busy_team("bo"), log_in("olga"))
     saved = worlds.secretly(owner: ann, outsiders: [bo, olga, anonymous()], () => {
       reply = ann.post("/wings", json.encode(hook()))
@@ -355,7 +390,7 @@ test "no outsider can tell that a team has a wing, an entry or a result" {
 // Each wing breaks on the first leg, in a different place, so the public times are the same.
 test "no outsider can tell which wing a team flew, or what its log says" {
   set_time_limit(5m)
-  two_worlds.run(with_server, except: membership_writes, worlds => {
+  two_worlds.run(with_short_paths, except: membership_writes, worlds => {
     (ann, bo, olga) = (new_team("ann"), busy_team("bo"), log_in("olga"))
     _ = worlds.secretly_either(
       owner: ann,
@@ -369,15 +404,6 @@ test "no outsider can tell which wing a team flew, or what its log says" {
     expect enter(bo, save_wing(bo, wasp()), next_week).status() == 200
     for outsider in [bo, olga, anonymous()] { _ = outsider.post("/analysis", json.encode(wasp())) }
   })
-}
-
-fn main_with_dice() -> u8 {
-  bias = Bias.from_name(Env.get("DICE") else "fair") else panic("DICE names a bias")
-  with Random = LoadedDice { bias } { main() }
-}
-
-fn with_dice(scene: fn()) {
-  scenarios.run(main_with_dice, settings: organizer_settings, scene)
 }
 
 // Makes next week's exact weather and materials the secret. Only Cy may tell them apart, by a test
@@ -402,7 +428,7 @@ fn open_next_week(bias: Bias, buyer: TestClient, wing_id: Str) -> Reply {
 
 test "nobody can tell a week's exact weather or materials before its deadline" {
   set_time_limit(5m)
-  two_worlds.run(with_dice, except: membership_writes, worlds => {
+  two_worlds.run(with_short_paths, except: membership_writes, worlds => {
     (ann, olga) = (busy_team("ann"), log_in("olga"))
     draw_next_week(edit worlds, [ann, olga, anonymous()])
 
@@ -416,7 +442,7 @@ test "nobody can tell a week's exact weather or materials before its deadline" {
 
 test "a team can tell nothing of a result before it's due" {
   set_time_limit(5m)
-  two_worlds.run(with_dice, except: membership_writes, worlds => {
+  two_worlds.run(with_short_paths, except: membership_writes, worlds => {
     (ann, bo) = (new_team("ann"), new_team("bo"))
     draw_next_week(edit worlds, [ann, bo])
 
@@ -533,6 +559,91 @@ test "the standings rank each Friday, and the league adds them up" {
   })
 }
 
+fn main_with_dice() -> u8 {
+  with Random = loaded_dice() { main() }
+}
+
+// The thermals are moderate, so that a sound wing always finishes.
+fn with_moderate_weather(scene: fn()) {
+  scenarios.run(main_with_dice, settings: organizer_settings + ["DICE=moderate"], scene)
+}
+
+// A team, and the ids of its wings.
+data Hangar { intern: TestClient, trainer: Text, broad: Text, wasp: Text }
+
+// Its Wasp is always overloaded on the first leg, between stations 2 and 3.
+fn new_hangar(name: Str) -> Hangar {
+  intern = new_team(name)
+  Hangar {
+    intern,
+    trainer: save_wing(intern, trainer()),
+    broad: save_wing(intern, wing_of([(0, 1.6, 0), (4, 1.35, 0), (8, 0.8, -1.5)], "Broad")),
+    wasp: save_wing(intern, wing_of([(0, 1.4, 0), (3, 0.3, 0), (8, 1.2, 0)], "Wasp")),
+  }
+}
+
+fn get_trial(intern: TestClient, wing_id: Str, number: Int, week_path: Str = this_week) -> Reply {
+  intern.get("{week_path}/practice/{wing_id}/{number}")
+}
+
+fn Hangar.trainer_trials(self) -> List<Reply> {
+  List.filled_by(100, i => get_trial(@intern, @trainer, i + 1))
+}
+
+fn bodies(replies: [Reply]) -> List<Text> { replies.map(reply => reply.body) }
+
+fn is_refusal(reply: Reply, status: Int, code: Str) -> Bool {
+  reply.status() == status and reply.text_at("error") == code
+}
+
+test "a trial is a flight within the outline, and is the same for every team after a restart" {
+  set_time_limit(2m)
+  with_moderate_weather(() => {
+    (kites, owls) = (new_hangar("kites"), new_hangar("owls"))
+    outline = json.decode<Outline>(kites.intern.get(this_week).json_at("outline"))
+    trials = kites.trainer_trials()
+    for trial in trials {
+      course = json.decode<List<Leg>>(trial.json_at("course"))
+      batch = json.decode<Materials>(trial.json_at("materials"))
+      expect course.size == 8 and course.all(leg => outline.covers(leg))
+      expect json.decode<logbook.Page>(trial.body)
+        == logbook.write_up(pilot.fly(trainer(), batch, course))
+      expect not trial.contains("standing")
+    }
+
+    for field in ["course", "materials"] {
+      expect trials.any(trial => trial.json_at(field) != trials[0].json_at(field))
+      expect get_trial(kites.intern, kites.wasp, 7).json_at(field) == trials[6].json_at(field)
+    }
+
+    kill()
+    start([])
+    expect bodies(owls.trainer_trials()) == bodies(trials)
+  })
+}
+
+test "a trial is refused for an unknown week, number or wing, with no team, or from the deadline" {
+  with_server(() => {
+    (kites, owls, cy) = (new_hangar("kites"), new_hangar("owls"), sign_up("cy"))
+    (ann, id) = (kites.intern, kites.trainer)
+    for number in [-1, 0, 101] { expect get_trial(ann, id, number).status() == 404 }
+    expect ann.get("{this_week}/practice/{id}/first").status() == 404
+    expect get_trial(ann, id, 1, next_week).status() == 404
+    expect get_trial(ann, "nothing", 1).status() == 404
+    expect get_trial(ann, owls.trainer, 1).body == get_trial(ann, "nothing", 1).body
+    expect is_refusal(get_trial(cy, id, 1), 403, "no_team")
+
+    wait_until("2027-03-05T15:59:59")
+    expect get_trial(ann, id, 1).status() == 200
+    wait_until("2027-03-05T16:00:00")
+    expect is_refusal(get_trial(ann, id, 1), 409, "too_late")
+    wait(10s)
+    expect get_trial(ann, id, 1, next_week).status() == 200
+    scenarios.move_clock(-48h)
+    expect is_refusal(get_trial(ann, id, 1), 409, "too_late")
+  })
+}
+
 test "a full league flies on one Friday" {
   set_time_limit(5m)
   with_server(() => {
@@ -609,6 +720,7 @@ fn set_up_customer(name: Str) -> Customer {
   _ = enter(intern, id, open_week(intern))
   _ = sign_up("{name}3").delete("/me")
   for kind in ["drag", "stall"] { _ = buy(intern, id, kind, open_week(intern)) }
+  _ = get_trial(intern, id, 1, open_week(intern))
 
   Customer {
     people: [intern],

@@ -1,6 +1,7 @@
 // What a wing is built of. Each week has its own batch, which differs from the handbook's figures
 // in ways that only a tunnel test or the flight shows.
 import json { Json }
+import ./chance { Dice }
 
 pub data Materials is Json {
   max_lift_percent: Percent,
@@ -22,12 +23,12 @@ pub const handbook = Materials {
   narrow_loss_percent: 15,
 }
 
-pub fn draw() -> Materials {
+pub fn draw(edit dice: any Dice) -> Materials {
   Materials {
-    max_lift_percent: 94 + Random.below(13),
-    skin_drag_percent: 85 + Random.below(31),
-    spar_strength_percent: 80 + Random.below(41),
-    narrow_loss_percent: 5 + Random.below(21),
+    max_lift_percent: 94 + dice.below(13),
+    skin_drag_percent: 85 + dice.below(31),
+    spar_strength_percent: 80 + dice.below(41),
+    narrow_loss_percent: 5 + dice.below(21),
   }
 }
 

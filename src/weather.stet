@@ -1,6 +1,7 @@
 // A week's course of rising air, and the outline of it that's announced.
 import json { Json }
 import server/store
+import ./chance { Dice }
 import ./figures { Tenths }
 
 pub const leg_count = 8
@@ -56,22 +57,23 @@ pub fn draw() -> Weather {
     gust_m_s: one_of([("smooth", 4, 7), ("bumpy", 6, 9.5), ("rough", 8, 12)]),
   }
 
-  Weather { outline, legs: outline.draw_course() }
+  var dice = chance.Fresh {}
+  Weather { outline, legs: outline.draw_course(edit dice) }
 }
 
-pub fn Outline.draw_course(self) -> List<Leg> {
+pub fn Outline.draw_course(self, edit dice: any Dice) -> List<Leg> {
   claim result.size == leg_count
   claim every leg in result { @covers(leg) }
 
   var legs = List<Leg>()
   for _ in 0..leg_count {
     legs.push(Leg {
-      distance_km: between(8, 15),
-      headwind_m_s: @headwind_m_s.draw(),
-      sinking_air_m_s: between(0, 0.5),
-      gust_m_s: @gust_m_s.draw(),
-      thermal_m_s: @thermal_m_s.draw(),
-      thermal_radius_m: @thermal_radius_m.draw(),
+      distance_km: between(8, 15, edit dice),
+      headwind_m_s: @headwind_m_s.draw(edit dice),
+      sinking_air_m_s: between(0, 0.5, edit dice),
+      gust_m_s: @gust_m_s.draw(edit dice),
+      thermal_m_s: @thermal_m_s.draw(edit dice),
+      thermal_radius_m: @thermal_radius_m.draw(edit dice),
     })
   }
 
@@ -83,11 +85,11 @@ fn one_of(choices: [(Str, Tenths, Tenths)]) -> Outlook {
   Outlook { called, from, to }
 }
 
-fn Outlook.draw(self) -> Tenths { between(@from, @to) }
+fn Outlook.draw(self, edit dice: any Dice) -> Tenths { between(@from, @to, edit dice) }
 
-fn between(from: Tenths, to: Tenths) -> Tenths {
+fn between(from: Tenths, to: Tenths, edit dice: any Dice) -> Tenths {
   require from <= to
   claim from <= result <= to
 
-  from + Tenths.units(Random.below((to - from).units + 1))
+  from + Tenths.units(dice.below((to - from).units + 1))
 }

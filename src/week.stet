@@ -1,6 +1,7 @@
 // One week of the league. Its weather and materials are drawn when it opens, and are private to
 // this module until it closes.
 import server/store
+import ./chance
 import ./flight_log { Flight }
 import ./glider { Glider }
 import ./materials { Materials }
@@ -18,7 +19,8 @@ pub type Week {
 pub Week is store.Row
 
 pub fn Week.draw(closes_at: Moment) -> Week {
-  Week { closes_at, air: weather.draw(), batch: materials.draw() }
+  var dice = chance.Fresh {}
+  Week { closes_at, air: weather.draw(), batch: materials.draw(edit dice) }
 }
 
 pub fn Week.outline(self) -> Outline { @air.outline }
