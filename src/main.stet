@@ -41,10 +41,12 @@ claim never uses access.fly_entry except [friday.close_week]
 
 // Only a test that's paid for is built from the week's real materials.
 claim never uses Week.build except [tunnel.Account.buy]
+claim never uses Week.measure except [tunnel.Account.known_at]
 
 // Any other route could buy with a new account that it never saves, or ask for tomorrow's report.
 claim never uses tunnel.Account.buy except [bookings.buy]
 claim never uses tunnel.Test.report_at except [bookings.describe]
+claim never uses tunnel.Account.known_at except [practice.briefing_for]
 
 fn add_routes(edit router: http.Router<Text>) {
   add_league_routes(edit router)

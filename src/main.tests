@@ -604,10 +604,9 @@ test "a trial is a flight within the outline, and is the same for every team aft
     trials = kites.trainer_trials()
     for trial in trials {
       course = json.decode<List<Leg>>(trial.json_at("course"))
-      batch = json.decode<Materials>(trial.json_at("materials"))
       expect course.size == 8 and course.all(leg => outline.covers(leg))
       expect json.decode<logbook.Page>(trial.body)
-        == logbook.write_up(pilot.fly(trainer(), batch, course))
+        == logbook.write_up(pilot.fly(trainer(), batch_of(trial), course))
       expect not trial.contains("standing")
     }
 
@@ -619,6 +618,30 @@ test "a trial is a flight within the outline, and is the same for every team aft
     kill()
     start([])
     expect bodies(owls.trainer_trials()) == bodies(trials)
+  })
+}
+
+fn batch_of(reply: Reply) -> Materials { json.decode<Materials>(reply.json_at("materials")) }
+
+test "once a load test is back, that team's trials have the real strength" {
+  set_time_limit(2m)
+  with_moderate_weather(() => {
+    (kites, owls) = (new_hangar("kites"), new_hangar("owls"))
+    before = kites.trainer_trials()
+    expect buy(kites.intern, kites.wasp, "load").status() == 201
+    wait_until("2027-03-02T05:59:00")
+    expect bodies(kites.trainer_trials()) == bodies(before)
+
+    wait_until("2027-03-02T06:00:00")
+    after = kites.trainer_trials()
+    expect bodies(owls.trainer_trials()) == bodies(before)
+
+    wait_until("2027-03-05T16:00:10")
+    spar_strength_percent = batch_of(kites.intern.get(this_week)).spar_strength_percent
+    for i, trial in after {
+      expect batch_of(trial) == Materials { ..batch_of(before[i]), spar_strength_percent }
+      expect trial.json_at("course") == before[i].json_at("course")
+    }
   })
 }
 

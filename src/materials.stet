@@ -32,6 +32,23 @@ pub fn draw(edit dice: any Dice) -> Materials {
   }
 }
 
+// The figures of a batch that a team has learned from its tests.
+pub data Known is Json {
+  max_lift_percent: Percent? = none,
+  skin_drag_percent: Percent? = none,
+  spar_strength_percent: Percent? = none,
+  narrow_loss_percent: Loss? = none,
+}
+
+pub fn Materials.corrected_by(self, known: Known) -> Materials {
+  Materials {
+    max_lift_percent: known.max_lift_percent else @max_lift_percent,
+    skin_drag_percent: known.skin_drag_percent else @skin_drag_percent,
+    spar_strength_percent: known.spar_strength_percent else @spar_strength_percent,
+    narrow_loss_percent: known.narrow_loss_percent else @narrow_loss_percent,
+  }
+}
+
 // The lift coefficient at which a part of this width stalls.
 pub fn Materials.max_lift(self, width: F64) -> F64 {
   narrowness = max(1.0 - width, 0.0)

@@ -5,7 +5,7 @@ import json { Json }
 import time { Date }
 import server/http { Request, SignedIn }
 import server/verbs { Verbs }
-import ./access
+import ./access { Teammate }
 import ./logbook
 import ./materials { Materials }
 import ./pilot
@@ -18,13 +18,13 @@ pub fn add_routes(edit router: http.Router<Text>) {
   router.read("GET /weeks/:friday/practice/:wing_id/:trial", show_trial)
 }
 
-fn briefing_for(state: State, friday: Date, now: Moment) -> Briefing {
+fn briefing_for(teammate: Teammate, state: State, friday: Date, now: Moment) -> Briefing {
   current = error.found(state.weeks.get(friday))
   if not current.is_open(now) {
     fail error.conflict("that week's practice has closed", code: "too_late")
   }
 
-  Briefing { friday, outline: current.outline() }
+  Briefing(friday, current, teammate.account(state, friday), now)
 }
 
 pub data TrialResponse is Json {
@@ -43,7 +43,7 @@ pub fn show_trial(
   now = Clock.now()
   database.read(request, state => {
     teammate = access.reader_for(state, caller)
-    briefing = briefing_for(state, friday, now)
+    briefing = briefing_for(teammate, state, friday, now)
     describe(briefing.trial(error.found(TrialNumber.of(trial))), teammate.wing(state, wing_id))
   })
 }

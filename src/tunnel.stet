@@ -3,6 +3,7 @@ import json { Json }
 import server/store
 import ./calendar
 import ./glider { Glider }
+import ./materials { Known }
 import ./reports { DragReport, LoadReport, StallReport }
 import ./week { Week }
 import ./wing { Wing }
@@ -106,6 +107,39 @@ pub fn Account.buy(edit self, id: Str, kind: Kind, shape: Wing, current: Week, n
 
   @left -= kind.price
   @tests.push(Test { id, kind, price: kind.price, shape, ready_at, report })
+}
+
+// What the tests that have come back say about the week's batch, whichever wings they were of.
+pub fn Account.known_at(self, current: Week, now: Moment) -> Known {
+  spec real = current.hidden().batch
+  claim result.skin_drag_percent == if_tested(self, :drag, now, real.skin_drag_percent)
+  claim result.spar_strength_percent == if_tested(self, :load, now, real.spar_strength_percent)
+  claim result.max_lift_percent == if_tested(self, :stall, now, real.max_lift_percent)
+  claim result.narrow_loss_percent == if_tested(self, :stall, now, real.narrow_loss_percent)
+
+  batch = current.measure()
+  var known = Known {}
+  for bought in @tests {
+    if now < bought.ready_at { continue }
+    match bought.kind {
+      :drag => known.skin_drag_percent = batch.skin_drag_percent
+      :load => known.spar_strength_percent = batch.spar_strength_percent
+      :stall => {
+        known.max_lift_percent = batch.max_lift_percent
+        known.narrow_loss_percent = batch.narrow_loss_percent
+      }
+    }
+  }
+
+  known
+}
+
+pub spec fn Account.has_result(self, kind: Kind, now: Moment) -> Bool {
+  any bought in @tests { bought.kind == kind and bought.ready_at <= now }
+}
+
+spec fn if_tested<T: Exact>(account: Account, kind: Kind, now: Moment, figure: T) -> T? {
+  if account.has_result(kind, now) { figure } else { none }
 }
 
 // Whether this is `earlier` with some more tests bought.

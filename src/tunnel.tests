@@ -32,3 +32,27 @@ test "Thursday's tests come back on Friday at 06:00, and Friday's would be too l
   expect account.tests[0].report_at(friday + 6h) is some(:drag(_))
   expect account.buy("", :drag, trainer(), current, friday + each(0s, 16h, 999h)) fails :too_late
 }
+
+test "each test gives its own figures of the batch, from 06:00 the next day" {
+  current = Week.draw(friday + 16h)
+  real = current.measure()
+  (kind, expected) = each(
+    (Kind.drag, Known { skin_drag_percent: real.skin_drag_percent }),
+    (Kind.load, Known { spar_strength_percent: real.spar_strength_percent }),
+    (
+      Kind.stall,
+      Known {
+        max_lift_percent: real.max_lift_percent,
+        narrow_loss_percent: real.narrow_loss_percent,
+      },
+    ),
+  )
+
+  var account = Account()
+  account.buy("", kind, trainer(), current, friday - 30h)
+  account.buy("", :drag, trainer(), current, friday - 1h)
+  expect account.known_at(current, friday - 18h - 1ms) == Known {}
+  expect account.known_at(current, friday - 18h) == expected
+  expect account.known_at(current, friday + 6h)
+    == Known { ..expected, skin_drag_percent: real.skin_drag_percent }
+}

@@ -41,6 +41,9 @@ pub fn Week.close(edit self) { @is_closed = true }
 // Builds a wing from this week's materials, which its figures give away. It's for the tunnel alone.
 pub fn Week.build(self, shape: Wing) -> Glider { Glider(shape, @batch) }
 
+// The real batch, whatever the time. This too is for the tunnel alone.
+pub fn Week.measure(self) -> Materials { @batch }
+
 // Only a closed week can be flown, or the flight would give its weather away.
 pub fn Week.fly(self, shape: Wing) -> Flight {
   require @is_closed
