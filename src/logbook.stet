@@ -61,7 +61,7 @@ pub fn write_up(flight: Flight) -> Page {
   }
 }
 
-fn list_faults(flight: Flight) -> List<FaultLine> {
+pub fn list_faults(flight: Flight) -> List<FaultLine> {
   // Each stall and overload is listed, with its leg and its part of the span.
   claim every i, flown in flight.legs {
     if flown.stall is some(stall) { names(result, i + 1, :stall, stall.fault.part) }
