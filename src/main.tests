@@ -10,12 +10,14 @@ import server/scenarios { Reply, TestClient, anonymous, as_user, day, kill, star
 import server/two_worlds
 import server/verbs { Verbs }
 import ./dice { Bias, LoadedDice }
+import ./flight_log { Seconds }
 import ./glider { Glider }
 import ./logbook
-import ./materials { Materials }
+import ./materials { Known, Materials }
 import ./pilot
 import ./reports
 import ./samples { hook, trainer, wasp, wing_of }
+import ./tally
 import ./weather { Leg, Outline }
 import ./wing { Wing }
 
@@ -305,11 +307,19 @@ fn loaded_dice() -> LoadedDice {
 const first_friday = Date { year: 2027, month: 3, day: 5 }
 const second_friday = Date { year: 2027, month: 3, day: 12 }
 
-// two_worlds tries every combination of words in a path's inputs, and with more than one input that
-// outgrows the test runner. So it gets the same handlers at paths that leave just the wing to
+// two_worlds tries every combination of words in a route's inputs, and with more than one input
+// that outgrows the test runner. So it gets the same handlers at paths that leave just the wing to
 // guess.
 fn add_short_paths(edit router: http.Router<Text>) {
   add_league_routes(edit router)
+  router.read("GET /first-practice/:id", (caller: SignedIn<Text>, request: Request, id: Str) => {
+    practice.compare_wings(caller, request, first_friday, practice.Lineup { wing_ids: [id] })
+  })
+
+  router.read("GET /second-practice/:id", (caller: SignedIn<Text>, request: Request, id: Str) => {
+    practice.compare_wings(caller, request, second_friday, practice.Lineup { wing_ids: [id] })
+  })
+
   router.read("GET /first-trial/:id", (caller: SignedIn<Text>, request: Request, id: Str) => {
     practice.show_trial(caller, request, first_friday, id, 1)
   })
@@ -586,6 +596,14 @@ fn get_trial(intern: TestClient, wing_id: Str, number: Int, week_path: Str = thi
   intern.get("{week_path}/practice/{wing_id}/{number}")
 }
 
+fn practice_with(intern: TestClient, wing_ids: [Text], week_path: Str = this_week) -> Reply {
+  intern.post("{week_path}/practice", json.object().put("wing_ids", wing_ids).finish())
+}
+
+fn Hangar.practice(self, week_path: Str = this_week) -> Reply {
+  practice_with(@intern, [@trainer], week_path)
+}
+
 fn Hangar.trainer_trials(self) -> List<Reply> {
   List.filled_by(100, i => get_trial(@intern, @trainer, i + 1))
 }
@@ -594,6 +612,55 @@ fn bodies(replies: [Reply]) -> List<Text> { replies.map(reply => reply.body) }
 
 fn is_refusal(reply: Reply, status: Int, code: Str) -> Bool {
   reply.status() == status and reply.text_at("error") == code
+}
+
+test "practice tallies each wing, in the order asked, and costs nothing" {
+  with_moderate_weather(() => {
+    Hangar { intern, trainer: sound, wasp: frail, .. } = new_hangar("kites")
+    reply = practice_with(intern, [frail, sound])
+    expect reply.status() == 200 and reply.json_at("known") == "\{}"
+    expect reply.int_at("wings.size") == 2
+
+    every_trial = json.encode(List.filled_by(100, i => i + 1))
+    expect reply.json_at("wings.0")
+      == `{"id":"`
+        + frail
+        + `","name":"Wasp","finished":0,"came_down":`
+        + every_trial
+        + `,"mean_points":0.00,"faults":[`
+        + `{"kind":"overload","from_station":2,"to_station":3,"trials":100,"first_trial":1}]}`
+
+    expect reply.text_at("wings.1.id") == sound and reply.text_at("wings.1.name") == "Trainer"
+    expect reply.int_at("wings.1.finished") == 100 and reply.json_at("wings.1.came_down") == "[]"
+    expect reply.json_at("wings.1.mean_points") == "1000.00"
+    expect credits(intern) == 5 and intern.get("{this_week}/entry").status() == 404
+  })
+}
+
+test "a wing's trials, read one by one, give its mean time and its faults" {
+  set_time_limit(2m)
+  design = each(trainer(), wing_of([(0, 1.5, 0), (8, 0.4, 0.5)], "Pointed"))
+  with_moderate_weather(() => {
+    ann = new_team("ann")
+    id = save_wing(ann, design)
+    tallied = json.decode<tally.Tally>(practice_with(ann, [id]).json_at("wings.0"))
+    pages = List.filled_by(100, i => json.decode<logbook.Page>(get_trial(ann, id, i + 1).body))
+    expect tallied.mean_time_s is some(mean)
+      and (100 * mean.units - pages.sum(page => page.time_s.units)).abs() <= 50
+
+    expect tallied.faults.is_empty() == pages.all(page => page.faults.is_empty())
+    expect design.name == "Trainer" or 0 < tallied.faults[0].trials < 100
+    for row in tallied.faults {
+      is_named = pages.map(page => {
+        page.faults.any(
+          line => line.kind == row.kind and line.part.from_station == row.from_station
+        )
+      })
+
+      expect row.trials == is_named.count(it => it)
+      expect is_named.find(true) == some(row.first_trial - 1)
+    }
+  })
 }
 
 test "a trial is a flight within the outline, and is the same for every team after a restart" {
@@ -628,20 +695,75 @@ test "once a load test is back, that team's trials have the real strength" {
   with_moderate_weather(() => {
     (kites, owls) = (new_hangar("kites"), new_hangar("owls"))
     before = kites.trainer_trials()
+    (kites_before, owls_before) = (kites.practice(), owls.practice())
     expect buy(kites.intern, kites.wasp, "load").status() == 201
     wait_until("2027-03-02T05:59:00")
+    expect kites.practice().body == kites_before.body
     expect bodies(kites.trainer_trials()) == bodies(before)
 
     wait_until("2027-03-02T06:00:00")
-    after = kites.trainer_trials()
+    (known, after) = (kites.practice().json_at("known"), kites.trainer_trials())
+    expect owls.practice().body == owls_before.body
     expect bodies(owls.trainer_trials()) == bodies(before)
 
     wait_until("2027-03-05T16:00:10")
     spar_strength_percent = batch_of(kites.intern.get(this_week)).spar_strength_percent
+    expect known == json.object().put("spar_strength_percent", spar_strength_percent).finish()
+    expect kites.practice(next_week).json_at("known") == "\{}"
     for i, trial in after {
       expect batch_of(trial) == Materials { ..batch_of(before[i]), spar_strength_percent }
       expect trial.json_at("course") == before[i].json_at("course")
     }
+  })
+}
+
+test "a stall test and a drag test give three figures, and leave the strength to vary" {
+  set_time_limit(2m)
+  with_moderate_weather(() => {
+    owls = new_hangar("owls")
+    for kind in ["stall", "drag"] { expect buy(owls.intern, owls.broad, kind).status() == 201 }
+    expect owls.intern.delete("/wings/{owls.broad}").status() == 204
+    wait_until("2027-03-02T06:00:00")
+    (practiced, trials) = (owls.practice(), owls.trainer_trials())
+    total = trials.sum(trial => json.decode<logbook.Page>(trial.body).time_s.units)
+    mean = json.decode<Seconds>(practiced.json_at("wings.0.mean_time_s"))
+    expect (100 * mean.units - total).abs() <= 50
+
+    wait_until("2027-03-05T16:00:10")
+    real = batch_of(owls.intern.get(this_week))
+    expect json.decode<Known>(practiced.json_at("known")) == Known {
+      max_lift_percent: real.max_lift_percent,
+      skin_drag_percent: real.skin_drag_percent,
+      narrow_loss_percent: real.narrow_loss_percent,
+    }
+
+    batches = trials.map(trial => batch_of(trial))
+    expect batches.all(
+      it => it == Materials { ..real, spar_strength_percent: it.spar_strength_percent }
+    )
+    expect batches.any(it => it != batches[0])
+  })
+}
+
+test "practice takes one to four of the team's own wings, until the deadline" {
+  with_server(() => {
+    (kites, owls, cy) = (new_hangar("kites"), new_hangar("owls"), sign_up("cy"))
+    (ann, id) = (kites.intern, kites.wasp)
+    five = List.filled_by(5, _ => save_wing(ann, wasp()))
+    for ids in [[], five, [kites.trainer, id, kites.trainer]] {
+      expect practice_with(ann, ids).status() == 400
+    }
+
+    expect practice_with(ann, five[..4]).int_at("wings.size") == 4
+    unknown = practice_with(ann, [id, "nothing"])
+    expect unknown.status() == 404 and practice_with(ann, [id, owls.wasp]).body == unknown.body
+    expect practice_with(ann, [id], next_week).status() == 404
+    expect is_refusal(practice_with(cy, [id]), 403, "no_team")
+
+    wait_until("2027-03-05T15:59:59")
+    expect practice_with(ann, [id]).status() == 200
+    wait_until("2027-03-05T16:00:00")
+    expect is_refusal(practice_with(ann, [id]), 409, "too_late")
   })
 }
 
@@ -743,6 +865,7 @@ fn set_up_customer(name: Str) -> Customer {
   _ = enter(intern, id, open_week(intern))
   _ = sign_up("{name}3").delete("/me")
   for kind in ["drag", "stall"] { _ = buy(intern, id, kind, open_week(intern)) }
+  _ = practice_with(intern, [id], open_week(intern))
   _ = get_trial(intern, id, 1, open_week(intern))
 
   Customer {

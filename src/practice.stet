@@ -7,15 +7,21 @@ import server/http { Request, SignedIn }
 import server/verbs { Verbs }
 import ./access { Teammate }
 import ./logbook
-import ./materials { Materials }
+import ./materials { Known, Materials }
 import ./pilot
 import ./state { database, State }
+import ./tally { Tally }
 import ./trials { Briefing, Trial, TrialNumber }
 import ./weather { Leg }
 import ./wing { Wing }
 
 pub fn add_routes(edit router: http.Router<Text>) {
   router.read("GET /weeks/:friday/practice/:wing_id/:trial", show_trial)
+
+  // Four wings take about 100 ms, which is too near the usual limit on a slow, busy machine.
+  router.with(http.Options { cpu: 2s }, group => {
+    group.read("POST /weeks/:friday/practice", compare_wings)
+  })
 }
 
 fn briefing_for(teammate: Teammate, state: State, friday: Date, now: Moment) -> Briefing {
@@ -25,6 +31,36 @@ fn briefing_for(teammate: Teammate, state: State, friday: Date, now: Moment) -> 
   }
 
   Briefing(friday, current, teammate.account(state, friday), now)
+}
+
+pub type WingIds = List<Text>
+  where 1 <= it.size <= 4 and Set.of(it).size == it.size, "must be one to four different wings"
+
+pub data Lineup is Json { wing_ids: WingIds }
+pub data WingTally is Json { id: Text, name: Text, tally: format.Flat<Tally> }
+pub data PracticeResponse is Json { known: Known, wings: List<WingTally> }
+
+pub fn compare_wings(
+  caller: SignedIn<Text>,
+  request: Request,
+  friday: Date,
+  lineup: Lineup,
+) -> PracticeResponse {
+  now = Clock.now()
+  (briefing, shapes) = database.read(request, state => {
+    teammate = access.reader_for(state, caller)
+    briefing = briefing_for(teammate, state, friday, now)
+    (briefing, lineup.wing_ids.map(id => teammate.wing(state, id)))
+  })
+
+  // Up to 400 flights would hold up everyone else on this core.
+  tallies = request.compute(() => tally.compare(shapes, briefing.trials()))
+  PracticeResponse {
+    known: briefing.known,
+    wings: List.filled_by(shapes.size, i => {
+      WingTally { id: lineup.wing_ids[i], name: shapes[i].name, tally: format.Flat(tallies[i]) }
+    }),
+  }
 }
 
 pub data TrialResponse is Json {

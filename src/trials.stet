@@ -10,7 +10,7 @@ import ./weather { Leg, Outline, leg_count }
 import ./week { Week }
 import ./wing { Wing }
 
-pub const trial_count = 100
+const trial_count = 100
 
 pub type TrialNumber = Int where 1 <= it <= trial_count
 
@@ -37,3 +37,5 @@ pub fn Briefing.trial(self, number: TrialNumber) -> Trial uses nothing {
     batch: materials.draw(edit dice).corrected_by(@known),
   }
 }
+
+pub fn Briefing.trials(self) -> List<Trial> { List.filled_by(trial_count, i => @trial(i + 1)) }

@@ -3,6 +3,7 @@
 import exec
 import json { Json }
 import settings
+import tasks
 import web
 
 data Login is Json { name: Text, password: Text }
@@ -12,6 +13,8 @@ data Wings is Json { wings: List<Saved> }
 data Teams is Json { teams: List<Saved> }
 data Announcement is Json { friday: Text }
 data Weeks is Json { weeks: List<Announcement> }
+data Tally is Json { finished: Int, came_down: List<Int> }
+data Practice is Json { wings: List<Tally> }
 
 // Starts the server, and waits until it says that it's ready.
 fn start() -> exec.Child {
@@ -55,6 +58,20 @@ fn is_refused(api: web.Client, path: Url, body: Str) -> Bool {
   api.send(path, web.Request { method: "POST", body: :json(body) }).status() == some(409)
 }
 
+// It stalls in most thermals and flies on, which is the most work for the pilot.
+const stalling_wing: Str = `
+  {"name":"Hook","stations":[
+    {"at_m":0,"width_m":1.4,"twist_deg":0},
+    {"at_m":4,"width_m":1.15,"twist_deg":0},
+    {"at_m":8,"width_m":0.5,"twist_deg":4}]}
+  `
+
+fn practice(api: web.Client, friday: Str, wing_ids: [Text]) {
+  lineup = json.object().put("wing_ids", wing_ids).finish()
+  wings = api.post_json<Practice>("/weeks/{friday}/practice", lineup).wings
+  if wings.count(it => it.finished + it.came_down.size == 100) != 4 { panic("a trial is lost") }
+}
+
 fn main() {
   var server = start()
   (olga, ann) = (signed_in("olga", is_new: false), signed_in("ann", is_new: true))
@@ -67,14 +84,29 @@ fn main() {
   if not is_refused(olga, "/teams", `{"name":"one more"}`) { panic("there are too many teams") }
   _ = olga.request("/teams/{team}/members/ann", web.Request { method: "PUT" })
 
-  var wing = ""
-  for _ in 0..1000 { wing = ann.post_json<Saved>("/wings", largest_wing()).id }
+  stalling = List.filled_by(4, _ => ann.post_json<Saved>("/wings", stalling_wing).id)
+  largest = List.filled_by(996, _ => ann.post_json<Saved>("/wings", largest_wing()).id)
+  wing = largest[995]
   if not is_refused(ann, "/wings", largest_wing()) { panic("there are too many wings") }
   _ = ann.get("/wings/{wing}/analysis")
 
   friday = ann.get_json<Weeks>("/weeks").weeks[0].friday
   entry = json.object().put("wing_id", wing).finish()
   _ = ann.request("/weeks/{friday}/entry", web.Request { method: "PUT", body: :json(entry) })
+
+  // The fastest of several tries is timed, since other scripts and tests share the machine.
+  for lineup in [stalling[..], largest[..4]] {
+    times = List.filled_by(5, _ => {
+      began = Clock.monotonic()
+      practice(ann, friday, lineup)
+      Clock.monotonic() - began
+    })
+
+    if times.all(time => time > 1s) { panic("practice takes over a second") }
+  }
+
+  _ = tasks.map_index(12, _ => practice(ann, friday, stalling))
+  _ = ann.get("/weeks/{friday}/practice/{wing}/100")
 
   // It's all really on the disk.
   _ = exec.stop(server, :kill, 0s)
