@@ -55,8 +55,8 @@ pub fn Teammate.entry(self, state: State, friday: Date) -> Wing {
   @open(error.found(state.entries.get((friday, @team()))))
 }
 
-pub fn Teammate.flight(self, state: State, friday: Date) -> Flight {
-  @open(error.found(state.flights.get((friday, @team()))))
+pub fn Teammate.flight(self, state: State, friday: Date) -> Flight? {
+  @open(try state.flights.get((friday, @team())))
 }
 
 // Friday's job acts for no team. It never sees the wing, and of the flight only what's public.

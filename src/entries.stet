@@ -60,7 +60,7 @@ data LogResponse is Json { page: format.Flat<logbook.Page>, standing: Standing }
 fn show_log(caller: SignedIn<Text>, request: Request, friday: Date) -> LogResponse {
   database.read(request, state => {
     teammate = access.reader_for(state, caller)
-    page = logbook.write_up(teammate.flight(state, friday))
+    page = logbook.write_up(error.found(teammate.flight(state, friday)))
     field = standings.of_week(state, friday)
     standing = field.get(teammate.team()) else panic("each flight is in the standings")
     LogResponse { page: format.Flat(page), standing }

@@ -97,8 +97,35 @@ pub fn Flight.time(self) -> Seconds { @causes().total() }
 pub fn Flight.causes(self) -> Causes {
   claim exact_total(result) == @legs.sum(leg => exact_total(leg.causes))
 
+  add_up(@legs)
+}
+
+// For each cause, the other flight's time less this one's, over the legs that both completed.
+pub fn Flight.gained_on(self, other: Flight) -> Causes {
+  spec shared_legs = min(@legs.size, other.legs.size)
+  claim exact_total(result)
+    == other.legs[..shared_legs].sum(leg => exact_total(leg.causes))
+      - @legs[..shared_legs].sum(leg => exact_total(leg.causes))
+
+  both = min(@legs.size, other.legs.size)
+  (theirs, ours) = (add_up(other.legs[..both]), add_up(@legs[..both]))
+  Causes {
+    cruising: theirs.cruising - ours.cruising,
+    wind: theirs.wind - ours.wind,
+    induced_drag: theirs.induced_drag - ours.induced_drag,
+    profile_drag: theirs.profile_drag - ours.profile_drag,
+    fuselage_drag: theirs.fuselage_drag - ours.fuselage_drag,
+    sinking_air: theirs.sinking_air - ours.sinking_air,
+    circling: theirs.circling - ours.circling,
+    stalls: theirs.stalls - ours.stalls,
+  }
+}
+
+fn add_up(legs: [FlownLeg]) -> Causes {
+  claim exact_total(result) == legs.sum(leg => exact_total(leg.causes))
+
   var all = Causes {}
-  for leg in @legs {
+  for leg in legs {
     all.cruising += leg.causes.cruising
     all.wind += leg.causes.wind
     all.induced_drag += leg.causes.induced_drag

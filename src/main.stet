@@ -18,6 +18,7 @@ import ./bookings
 import ./entries
 import ./friday
 import ./practice
+import ./replays
 import ./standings
 import ./state { database, organizer_role }
 import ./teams
@@ -51,6 +52,7 @@ claim never uses tunnel.Account.known_at except [practice.briefing_for]
 fn add_routes(edit router: http.Router<Text>) {
   add_league_routes(edit router)
   practice.add_routes(edit router)
+  replays.add_routes(edit router)
 }
 
 fn add_league_routes(edit router: http.Router<Text>) {

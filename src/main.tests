@@ -10,7 +10,7 @@ import server/scenarios { Reply, TestClient, anonymous, as_user, day, kill, star
 import server/two_worlds
 import server/verbs { Verbs }
 import ./dice { Bias, LoadedDice }
-import ./flight_log { Seconds }
+import ./flight_log { Causes, Seconds }
 import ./glider { Glider }
 import ./logbook
 import ./materials { Known, Materials }
@@ -327,6 +327,14 @@ fn add_short_paths(edit router: http.Router<Text>) {
   router.read("GET /second-trial/:id", (caller: SignedIn<Text>, request: Request, id: Str) => {
     practice.show_trial(caller, request, second_friday, id, 1)
   })
+
+  router.read("GET /first-replay/:id", (caller: SignedIn<Text>, request: Request, id: Str) => {
+    replays.show(caller, request, first_friday, id)
+  })
+
+  router.read("GET /second-replay/:id", (caller: SignedIn<Text>, request: Request, id: Str) => {
+    replays.show(caller, request, second_friday, id)
+  })
 }
 
 fn main_with_short_paths() -> u8 {
@@ -608,6 +616,8 @@ fn Hangar.trainer_trials(self) -> List<Reply> {
   List.filled_by(100, i => get_trial(@intern, @trainer, i + 1))
 }
 
+fn page_of(reply: Reply) -> logbook.Page { json.decode<logbook.Page>(reply.body) }
+
 fn bodies(replies: [Reply]) -> List<Text> { replies.map(reply => reply.body) }
 
 fn is_refusal(reply: Reply, status: Int, code: Str) -> Bool {
@@ -644,7 +654,7 @@ test "a wing's trials, read one by one, give its mean time and its faults" {
     ann = new_team("ann")
     id = save_wing(ann, design)
     tallied = json.decode<tally.Tally>(practice_with(ann, [id]).json_at("wings.0"))
-    pages = List.filled_by(100, i => json.decode<logbook.Page>(get_trial(ann, id, i + 1).body))
+    pages = List.filled_by(100, i => page_of(get_trial(ann, id, i + 1)))
     expect tallied.mean_time_s is some(mean)
       and (100 * mean.units - pages.sum(page => page.time_s.units)).abs() <= 50
 
@@ -672,8 +682,7 @@ test "a trial is a flight within the outline, and is the same for every team aft
     for trial in trials {
       course = json.decode<List<Leg>>(trial.json_at("course"))
       expect course.size == 8 and course.all(leg => outline.covers(leg))
-      expect json.decode<logbook.Page>(trial.body)
-        == logbook.write_up(pilot.fly(trainer(), batch_of(trial), course))
+      expect page_of(trial) == logbook.write_up(pilot.fly(trainer(), batch_of(trial), course))
       expect not trial.contains("standing")
     }
 
@@ -725,7 +734,7 @@ test "a stall test and a drag test give three figures, and leave the strength to
     expect owls.intern.delete("/wings/{owls.broad}").status() == 204
     wait_until("2027-03-02T06:00:00")
     (practiced, trials) = (owls.practice(), owls.trainer_trials())
-    total = trials.sum(trial => json.decode<logbook.Page>(trial.body).time_s.units)
+    total = trials.sum(trial => page_of(trial).time_s.units)
     mean = json.decode<Seconds>(practiced.json_at("wings.0.mean_time_s"))
     expect (100 * mean.units - total).abs() <= 50
 
@@ -789,6 +798,95 @@ test "a trial is refused for an unknown week, number or wing, with no team, or f
   })
 }
 
+fn replay(intern: TestClient, wing_id: Str, week_path: Str = this_week) -> Reply {
+  intern.get("{week_path}/replay/{wing_id}")
+}
+
+fn place_and_points(reply: Reply) -> (Int, Int) {
+  (reply.int_at("standing.place"), reply.int_at("standing.points"))
+}
+
+const no_gain: Str = `{"cruising":0.0,"wind":0.0,"induced_drag":0.0,"profile_drag":0.0,"fuselage_drag":0.0,"sinking_air":0.0,"circling":0.0,"stalls":0.0}`
+
+// Kites enter their Wasp and Owls their Trainer, and the week is flown.
+fn fly_kites_and_owls() -> (Hangar, Hangar) {
+  (kites, owls) = (new_hangar("kites"), new_hangar("owls"))
+  expect enter(kites.intern, kites.wasp).status() == 200
+  expect enter(owls.intern, owls.trainer).status() == 200
+  wait_until("2027-03-05T16:00:10")
+  (kites, owls)
+}
+
+test "a replay shows what another wing would have earned, and earns nothing" {
+  with_moderate_weather(() => {
+    (kites, owls) = fly_kites_and_owls()
+    (replayed, owls_log) = (replay(kites.intern, kites.trainer), owls.intern.get("{this_week}/log"))
+    expect page_of(replayed) == page_of(owls_log) and place_and_points(replayed) == (1, 1000)
+    expect replayed.text_at("standing.team") == "kites"
+    expect replayed.json_at("standing.leg_times_s") == owls_log.json_at("standing.leg_times_s")
+    expect replayed.json_at("standing.behind_winner_s") == "[0.0,0.0,0.0,0.0,0.0,0.0,0.0,0.0]"
+    expect replayed.json_at("gained_s") == no_gain
+
+    expect kites.intern.get("{this_week}/standings").int_at("standings.1.points") == 0
+    expect kites.intern.get("/league").json_at("teams.1")
+      == `{"place":2,"team":"kites","points":0,"flights":1}`
+
+    larks = new_hangar("larks")
+    late = replay(larks.intern, larks.wasp)
+    expect place_and_points(late) == (2, 0) and not late.contains("gained_s")
+    expect larks.intern.get("{this_week}/standings").int_at("standings.size") == 2
+  })
+}
+
+test "a replay takes the place of the team's entry, and says where it gained on it" {
+  with_moderate_weather(() => {
+    (_, owls) = fly_kites_and_owls()
+    (log, same) = (owls.intern.get("{this_week}/log"), replay(owls.intern, owls.trainer))
+    expect page_of(same) == page_of(log) and same.json_at("standing") == log.json_at("standing")
+    expect same.json_at("gained_s") == no_gain
+
+    // Hook is slower than Trainer in any weather, so it would come second if that still counted.
+    for id in [owls.broad, save_wing(owls.intern, hook())] {
+      other = replay(owls.intern, id)
+      expect place_and_points(other) == (1, 1000)
+      expect json.decode<Causes>(other.json_at("gained_s")).total()
+        == page_of(log).time_s - page_of(other).time_s
+    }
+  })
+}
+
+test "a replay has the log and standing that the wing gets if it's entered" {
+  with_server(() => {
+    designs = [trainer(), hook(), wasp()]
+    interns = designs.map(design => team_flying(design.name.lower_ascii(), design))
+    wait_until("2027-03-12T16:00:10")
+    for i, intern in interns {
+      (log, again) = (intern.get("{this_week}/log"), replay(intern, save_wing(intern, designs[i])))
+      expect page_of(again) == page_of(log) and again.json_at("standing") == log.json_at("standing")
+    }
+
+    // Nobody entered the second week.
+    expect replay(interns[0], save_wing(interns[0], hook()), next_week).int_at("standing.place")
+      == 1
+  })
+}
+
+test "a replay is refused before the flight, for an unknown week or wing, and with no team" {
+  with_server(() => {
+    (kites, owls, cy) = (new_hangar("kites"), new_hangar("owls"), sign_up("cy"))
+    (ann, id) = (kites.intern, kites.trainer)
+    wait_until("2027-03-05T15:59:59")
+    expect is_refusal(replay(ann, id), 404, "not_flown")
+    expect is_refusal(replay(ann, id, next_week), 404, "not_found")
+
+    wait(10s)
+    expect replay(ann, id).status() == 200 and is_refusal(replay(cy, id), 403, "no_team")
+    expect is_refusal(replay(ann, id, next_week), 404, "not_flown")
+    expect is_refusal(replay(ann, "nothing"), 404, "not_found")
+    expect replay(ann, owls.trainer).body == replay(ann, "nothing").body
+  })
+}
+
 test "a full league flies on one Friday" {
   set_time_limit(5m)
   with_server(() => {
@@ -802,6 +900,7 @@ test "a full league flies on one Friday" {
     wait_until("2027-03-05T16:00:10")
     expect ann.get("{this_week}/standings").int_at("standings.499.place") == 1
     expect ann.get("/league").int_at("teams.499.points") == 1000
+    expect replay(ann, save_wing(ann, wasp())).int_at("standing.place") == 500
   })
 }
 
@@ -857,9 +956,11 @@ fn set_up_customer(name: Str) -> Customer {
   id = save_wing(intern, trainer("{name}'s wing"))
 
   // One week is flown, and the next is left open.
-  _ = enter(intern, id, open_week(intern))
-  _ = buy(intern, id, "load", open_week(intern))
+  flown = open_week(intern)
+  _ = enter(intern, id, flown)
+  _ = buy(intern, id, "load", flown)
   wait(7 * day, jumps: 4)
+  _ = replay(intern, id, flown)
   _ = enter(intern, id, open_week(intern))
   _ = intern.delete("{open_week(intern)}/entry")
   _ = enter(intern, id, open_week(intern))

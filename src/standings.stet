@@ -5,8 +5,9 @@ import time { Date }
 import server/http { Request, SignedIn }
 import server/verbs { Verbs }
 import ./flight_log { Seconds }
-import ./scoring
+import ./scoring { Run }
 import ./state { database, State }
+import ./week { Week }
 
 pub fn add_routes(edit router: http.Router<Text>) {
   router.read("GET /weeks/:friday/standings", show_week)
@@ -25,7 +26,21 @@ pub data Standing is Json {
 
 // Each team's id and its standing, in no useful order.
 pub fn of_week(state: State, friday: Date) -> Map<Text, Standing> {
-  rows = state.runs.all().under(friday).to_list()
+  rank(state, state.runs.all().under(friday).to_list())
+}
+
+// What a run would have earned in place of the team's own, if it had one, against the others'.
+pub fn had_it_flown(state: State, friday: Date, team: Str, run: Run) -> Standing {
+  var rows = state.runs.all().under(friday).to_list()
+  rows.retain((((_, other), _)) => other != team)
+  rows.push(((friday, team), run))
+
+  // They go in the table's order, which decides whose legs count as the winner's after a tie.
+  rows.sort_by((((_, id), _)) => id[..])
+  rank(state, rows).get(team) else panic("each run is ranked")
+}
+
+fn rank(state: State, rows: [((Date, Text), Run)]) -> Map<Text, Standing> {
   scores = scoring.score(rows.map(((_, run)) => run))
   var by_team = Map<Text, Standing>()
   for i, ((_, team), run) in rows {
@@ -43,14 +58,22 @@ pub fn of_week(state: State, friday: Date) -> Map<Text, Standing> {
   by_team
 }
 
+pub fn flown_week(state: State, friday: Date) -> Week {
+  claim if succeeds { result.is_closed }
+
+  found = error.found(state.weeks.get(friday))
+  if not found.is_closed {
+    fail error.new(404, "that week hasn't been flown yet", code: "not_flown")
+  }
+
+  found
+}
+
 data WeekStandings is Json { friday: Date, standings: List<Standing> }
 
 fn show_week(_: SignedIn<Text>, request: Request, friday: Date) -> WeekStandings {
   database.read(request, state => {
-    if not error.found(state.weeks.get(friday)).is_closed {
-      fail error.new(404, "that week hasn't been flown yet", code: "not_flown")
-    }
-
+    _ = flown_week(state, friday)
     standings = of_week(state, friday).values().sorted_by(it => (it.place, it.team[..]))
     WeekStandings { friday, standings }
   })
