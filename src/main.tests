@@ -18,6 +18,7 @@ import ./pilot
 import ./reports
 import ./samples { hook, trainer, wasp, wing_of }
 import ./tally
+import ./trials { Briefing }
 import ./weather { Leg, Outline }
 import ./wing { Wing }
 
@@ -884,6 +885,62 @@ test "a replay is refused before the flight, for an unknown week or wing, and wi
     expect is_refusal(replay(ann, id, next_week), 404, "not_flown")
     expect is_refusal(replay(ann, "nothing"), 404, "not_found")
     expect replay(ann, owls.trainer).body == replay(ann, "nothing").body
+  })
+}
+
+// All that a team can read of its credits, entries, logs, standings and points.
+fn records(intern: TestClient) -> List<Text> {
+  paths = [this_week, next_week].flat_map(path => {
+    ["", "/tests", "/entry", "/log", "/standings"].map(page => "{path}{page}")
+  })
+
+  (paths + ["/league", "/wings"]).map(path => intern.get(path).body)
+}
+
+fn Hangar.try_wings(self) -> List<Text> {
+  bodies([
+    practice_with(@intern, [@wasp], next_week),
+    get_trial(@intern, @broad, 1, next_week),
+    replay(@intern, @broad),
+  ])
+}
+
+test "teams that practice and replay at the same time get their own answers, and change nothing" {
+  set_time_limit(2m)
+  with_moderate_weather(() => {
+    (kites, owls) = fly_kites_and_owls()
+    expect buy(kites.intern, kites.wasp, "load", next_week).status() == 201
+    expect enter(owls.intern, owls.trainer, next_week).status() == 200
+    wait(day)
+
+    teams = [kites, owls]
+    before = teams.map(team => records(team.intern))
+    alone = teams.map(team => team.try_wings())
+    together = simulate(only: [], () => tasks.map_index(4, i => teams[i % 2].try_wings()))
+    expect together == alone + alone
+    expect teams.map(team => records(team.intern)) == before
+  })
+}
+
+// The dice put every hidden figure at one end of its range or the other.
+test "practice follows from the date, the outline and the team's own results alone" {
+  bias = each(Bias.low, Bias.high)
+  scenarios.run(main_with_dice, settings: organizer_settings + ["DICE={bias.name}"], () => {
+    (kites, owls) = (new_hangar("kites"), new_hangar("owls"))
+    expect buy(kites.intern, kites.wasp, "load").status() == 201
+    expect buy(owls.intern, owls.wasp, "drag").status() == 201
+    wait_until("2027-03-02T06:00:00")
+    expect buy(kites.intern, kites.wasp, "stall").status() == 201
+
+    outline = json.decode<Outline>(kites.intern.get(this_week).json_at("outline"))
+    known = Known { spar_strength_percent: if bias is :low { 80 } else { 120 } }
+    expected = Briefing { friday: first_friday, outline, known }.trials()
+    (practiced, last) = (kites.practice(), get_trial(kites.intern, kites.trainer, 100))
+    expect practiced.json_at("known") == json.encode(known)
+    expect json.decode<tally.Tally>(practiced.json_at("wings.0"))
+      == tally.compare([trainer()], expected)[0]
+    expect last.json_at("course") == json.encode(expected[99].course)
+    expect batch_of(last) == expected[99].batch
   })
 }
 
