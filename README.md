@@ -2,6 +2,7 @@
 
 An HTTP service for a weekly design league. Teams shape glider wings, buy a few tunnel tests, and on
 Friday fly through weather that was announced only in outline. Each gets a log of where it lost time.
+They can practice before Friday, and replay it with another wing afterward.
 
 ## Running it
 
@@ -26,7 +27,8 @@ An intern signs up, and the organizer puts them on a team:
     team=$(curl -s $api/teams -H "$olga" --json '{"name":"Kites"}' | field id)
     curl -s -X PUT $api/teams/$team/members/ann -H "$olga"
 
-She reads the outline, saves a wing, looks at its analysis, buys a test and enters:
+She reads the outline, saves a wing, looks at its analysis, practices with it, reads one of its
+trials, buys a test and enters:
 
     friday=$(curl -s $api/weeks -H "$ann" | field friday)
     curl -s $api/weeks/$friday -H "$ann"
@@ -35,15 +37,26 @@ She reads the outline, saves a wing, looks at its analysis, buys a test and ente
       {"at_m":4,"width_m":1.15,"twist_deg":0},
       {"at_m":8,"width_m":0.6,"twist_deg":-1.5}]}' | field id)
     curl -s $api/wings/$wing/analysis -H "$ann"
+    curl -s $api/weeks/$friday/practice -H "$ann" --json "{\"wing_ids\":[\"$wing\"]}"
+    curl -s $api/weeks/$friday/practice/$wing/1 -H "$ann"
     curl -s $api/weeks/$friday/tests -H "$ann" --json "{\"wing_id\":\"$wing\",\"kind\":\"load\"}"
     curl -s -X PUT $api/weeks/$friday/entry -H "$ann" --json "{\"wing_id\":\"$wing\"}"
 
 The test comes back at 06:00 UTC the next day, so on a Friday it's too late to buy one for that week.
+From then on, her practice has the real strength of the week's spars.
 Entries close and fly on Friday at 16:00 UTC, and the next week opens.
 
     curl -s $api/weeks/$friday/tests -H "$ann"
     curl -s $api/weeks/$friday/log -H "$ann"
     curl -s $api/weeks/$friday/standings -H "$ann"
+
+Would a broader wing have done better? She saves one, and replays Friday with it:
+
+    broad=$(curl -s $api/wings -H "$ann" --json '{"name":"Broad","stations":[
+      {"at_m":0,"width_m":1.6,"twist_deg":0},
+      {"at_m":4,"width_m":1.35,"twist_deg":0},
+      {"at_m":8,"width_m":0.8,"twist_deg":-1.5}]}' | field id)
+    curl -s $api/weeks/$friday/replay/$broad -H "$ann"
 
 | Route | Who | What |
 |-|-|-|
@@ -56,8 +69,11 @@ Entries close and fly on Friday at 16:00 UTC, and the next week opens.
 | `GET`, `POST /wings`; `GET`, `DELETE /wings/:id` | A team | Its saved wings |
 | `GET /wings/:id/analysis` | A team | Lift along the span, drag, weight, and where it stalls and breaks |
 | `GET`, `POST /weeks/:friday/tests` | A team | Its credits and tunnel tests |
+| `POST /weeks/:friday/practice` | A team | How one to four `wing_ids` do in an open week's trials |
+| `GET /weeks/:friday/practice/:wing_id/:trial` | A team | One trial's `course` and `materials`, and the wing's log |
 | `GET`, `PUT`, `DELETE /weeks/:friday/entry` | A team | Its entry |
 | `GET /weeks/:friday/log` | A team | Its flight log |
+| `GET /weeks/:friday/replay/:wing_id` | A team | The log and standing that a wing would have had in a flown week |
 | `GET`, `POST /teams`; `PUT`, `DELETE /teams/:id/members/:name` | The organizer | Teams and who's on them |
 | `GET /healthz` | Anyone | Whether the server is up |
 
@@ -87,6 +103,22 @@ stalls, and says how much was lost to the winner on each leg. Its `faults` name 
 
 **Points.** A finisher gets 500, plus 500 times the winner's time over their own. Others get 50 a leg.
 
+**Practice** is free until the deadline. A week has 100 trials, numbered from 1. Each is a course within
+the outline and a batch of materials, spread as real ones are, but owing nothing to the week's real ones.
+Once a team's test is back, the real figure replaces the trial's in all of that team's trials that week.
+A `drag` test gives `skin_drag_percent`, a `load` test `spar_strength_percent`, and a `stall` test
+`max_lift_percent` and `narrow_loss_percent`. The reply has those figures in `known`, and for each wing,
+in the order asked:
+- how many trials it `finished`, the numbers of those in which it `came_down`, and its `mean_time_s` over
+  the finishes, if it had any.
+- its `mean_points`, with each trial scored as a Friday on which just these wings were entered.
+- its `faults`, by `kind` and part, with how many `trials` had each, and the `first_trial` that did.
+
+**A replay** is free too, and flies any saved wing through a flown week's real course and batch. Its
+`standing` is what the wing would have earned in place of the team's entry, against the other teams' real
+results. If the team entered, `gained_s` has for each cause the real flight's time less the replay's,
+over the legs that both completed.
+
 ## How sure it is
 
 **Proved,** for calls that don't panic, and taking the store's own code on trust:
@@ -115,6 +147,15 @@ stalls, and says how much was lost to the winner on each leg. Its `faults` name 
 - The log's causes add up to its times, and its legs to the whole. Each cause's share is only tested.
 - The points formula gives a finisher more than anyone who came down, and a faster one no fewer than a
   slower.
+- A team's `known` figures are the real batch's, for just the kinds of test that have come back to it, and
+  each of its trials has them. Two weeks with the same date, outline and such figures give it the same
+  trials, whatever else is hidden in them. Every trial has eight legs within the outline. That the routes
+  use the right week, team and time is only tested.
+- A trial's log is the one that Friday's pilot gives for the course and materials shown with it. That
+  practice's tallies and a replay come from the same flying is only tested.
+- A replay's gains add up to the difference in time over the legs that both flights completed. Each
+  cause's share is only tested.
+- Practice and replays save nothing, which the compiler checks.
 
 **Checked at every change:** the rules above on what's saved, and that a week closes only with every
 entry flown.
@@ -127,7 +168,10 @@ entry flown.
 - That no reply depends on a secret. The server is run twice, and has to send outsiders the same bytes
   whatever another team's wings, entry, tests or log are, and whatever a week's hidden weather and
   materials or a pending result are. The routes that change accounts and teams are tried only with an
-  entry and a test as the secret, and how long a reply takes isn't compared.
+  entry and a test as the secret, and how long a reply takes isn't compared. Practice and replays are
+  tried there at stand-in paths, with one wing at a time and only the first trial.
+- That trials are spread as real weeks are and stay the same, practice's tallies against the trials' logs,
+  a replay's standing, and that four wings practice within a second.
 - That whoever can sign up can be seated.
 - The deadline's day and time, places and league totals, that the routes send what these functions
   return, and that crashes, retries and races charge a test once and fly each entry once.
