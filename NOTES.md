@@ -1,7 +1,10 @@
 # Notes
 
 ## Open questions
-None.
+1. **Should a test be correctable once its result is back?** The ticket for corrections allows any test in
+   an open week, and keeps its `ready_at`. A team could then read a result, correct the test, read the new
+   one at once, and so get every kind of test of every wing for one credit. That breaks rules 2 and 3, so
+   for now it's refused, with 409 `already_back`. A team that wants another result buys another test.
 
 ## Rules that must always hold
 1. **Same air.** Every entry meets the same rising air and wind, and it's within the outline that was
@@ -9,7 +12,7 @@ None.
 2. **No peeking.** Nobody learns the exact weather until entries have closed, or a test's result
    before the next morning.
 3. **Exact charges.** A test costs its price, once. A test that's refused costs nothing, and no team
-   spends more than its credits.
+   spends more than its credits. A corrected test costs its new kind's price, and gives just that result.
 4. **Private work.** Only my team sees our test results, wings and flight logs.
 5. **Named faults.** If my wing stalls or is overloaded, the log names the responsible part of its span.
 6. **One flight.** The wing that we had entered at the deadline flies once, and its result never changes.
@@ -19,6 +22,9 @@ None.
 9. **One way to fly.** A trial or a replay is flown just as Friday's flight is: the same wing, course and
    materials give the same log.
 10. **Looking is free.** Practicing and replaying change no credits, entries, logs, standings or league points.
+11. **Whole corrections.** A correction happens whole or not at all. One that's refused changes nothing.
+12. **As if ordered that way.** A corrected test leaves us with the result and the credits that we'd have
+    had by ordering it that way in the first place.
 
 ## Other rules
 - Only an organizer makes teams and seats the interns, since a spare team would mean spare tunnel tests.
@@ -29,6 +35,13 @@ None.
   the organizer should ask an intern for theirs.
 - All times are UTC, wherever the center is.
 - Tests are bought with credits, and every team gets the same number each week.
+- A correction is refused for the first of these that applies: a missing field or an unknown kind (400), no
+  team (403 `no_team`), an unknown week (404), from the deadline on (409 `too_late`), an unknown test or
+  wing, or another team's (404), a difference that's more than the credits left (402 `too_few_credits`),
+  and a change to a test whose result is back, whether or not anyone has read it (409 `already_back`).
+- A correction to the kind and wing that a test already has changes nothing, even once its result is back.
+  The wing has to be one that's still saved, and it's the same wing if its name and stations are.
+- A test that was bought on Thursday can be corrected until 06:00 on Friday, though none can be bought then.
 - The analysis uses the handbook's materials. The tunnel and the flight use the week's batch.
 - The pilot circles at the same lift on every wing, and wider only after a stall, even if a very stubby
   wing would climb better that way.
