@@ -41,7 +41,7 @@ claim never uses Week.close except [friday.close_week]
 claim never uses access.fly_entry except [friday.close_week]
 
 // Only a test that's paid for is built from the week's real materials.
-claim never uses Week.build except [tunnel.Account.buy]
+claim never uses Week.build except [tunnel.Account.buy, tunnel.Account.correct]
 claim never uses Week.measure except [tunnel.Account.known_at]
 
 // Any other route could buy with a new account that it never saves, or ask for tomorrow's report.

@@ -118,7 +118,7 @@ pub State is saved_state.Stored {
     kept_own_accounts = tx.keeps_rule("only a team spends its credits", own_accounts)
     proved require kept_own_accounts
 
-    no_refunds = accounts.all_changes(before.accounts, ((_, team), old_row, new_row) => {
+    tests_stay = accounts.all_changes(before.accounts, ((_, team), old_row, new_row) => {
       reader = private_rows.read_as(team)
       earlier = if old_row is some(row) and row.read(reader) is some(found) {
         found
@@ -126,11 +126,12 @@ pub State is saved_state.Stored {
         Account()
       }
 
-      new_row is some(row) and row.read(reader) is some(later) and later.follows(earlier)
+      new_row is some(row) and row.read(reader) is some(later) and later.follows(earlier, tx.now)
     })
 
-    kept_no_refunds = tx.keeps_rule("a test is never refunded or replaced", no_refunds)
-    proved require kept_no_refunds
+    kept_tests_stay =
+      tx.keeps_rule("a test is never removed, and changes only before it's back", tests_stay)
+    proved require kept_tests_stay
 
     own_entries = entries.all_changes(before.entries, ((friday, team), _, entry) => {
       before.is_change_by(team, tx)

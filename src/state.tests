@@ -89,10 +89,29 @@ test "only a team spends its credits" {
   expect not is_allowed(each("bo", "olga", ""), state => put_account(edit state, [:stall, :drag]))
 }
 
-test "a test is never refunded or replaced" {
-  expect not is_allowed("ann", state => put_account(edit state, []))
-  expect not is_allowed("ann", state => put_account(edit state, [:drag, :drag]))
-  expect not is_allowed("ann", state => state.accounts.remove((friday, "kites")))
+const tuesday_morning = monday + 18h
+
+test "a test is never removed" {
+  now = each(monday, tuesday_morning)
+  expect not is_allowed("ann", state => put_account(edit state, []), now)
+  expect not is_allowed("ann", state => state.accounts.remove((friday, "kites")), now)
+}
+
+test "a test changes only before it's back" {
+  kinds: List<Kind> = each([:drag], [:load], [:drag, :drag])
+  expect is_allowed("ann", state => put_account(edit state, kinds), tuesday_morning - 1ms)
+  expect not is_allowed("ann", state => put_account(edit state, kinds), tuesday_morning)
+  expect is_allowed("ann", state => put_account(edit state, [:stall, :drag]), tuesday_morning)
+}
+
+test "a test keeps its id and the time that it's due" {
+  (id, bought_at) = each(("other", monday), ("", monday - 24h), ("", monday + 24h))
+  expect not is_allowed("ann", state => {
+    var account = Account()
+    current = state.weeks.get(friday) else panic("the week is open")
+    account.buy(id, :stall, trainer(), current, bought_at)
+    state.accounts.put((friday, "kites"), Private("kites", account))
+  })
 }
 
 fn enter(edit state: State, owner: Str = "kites") {

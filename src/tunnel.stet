@@ -24,7 +24,7 @@ pub Kind is Json
 pub type Report = drag(DragReport) | stall(StallReport) | load(LoadReport)
 pub Report is Json
 
-// The report is worked out when the test is bought, and held back until it's due.
+// The report is worked out when the test is bought or corrected, and held back until it's due.
 pub type Test {
   pub readonly id: Text,
   pub readonly kind: Kind,
@@ -98,15 +98,38 @@ pub fn Account.buy(edit self, id: Str, kind: Kind, shape: Wing, current: Week, n
   if not current.is_open(now) or ready_at >= current.closes_at { fail Refusal.too_late }
   if kind.price > @left { fail Refusal.too_few_credits }
 
+  report = run_test(kind, shape, current)
+  @left -= kind.price
+  @tests.push(Test { id, kind, price: kind.price, shape, ready_at, report })
+}
+
+pub type CorrectionRefusal = too_few_credits | already_back
+
+// Makes the test at this place in the list that kind of test of that wing.
+pub fn Account.correct(edit self, at: Int, kind: Kind, shape: Wing, current: Week, now: Moment) {
+  require 0 <= at < @tests.size and current.is_open(now)
+
+  mistaken = @tests[at]
+  if kind == mistaken.kind and shape == mistaken.shape { return }
+
+  difference = kind.price - mistaken.price
+  if difference > @left { fail CorrectionRefusal.too_few_credits }
+
+  // The team may have read this result, and would see the new one at once, without paying for both.
+  if now >= mistaken.ready_at { fail CorrectionRefusal.already_back }
+
+  report = run_test(kind, shape, current)
+  @left -= difference
+  @tests[at] = Test { ..mistaken, kind, price: kind.price, shape, report }
+}
+
+fn run_test(kind: Kind, shape: Wing, current: Week) -> Report {
   model = current.build(shape)
-  report: Report = match kind {
+  match kind {
     :drag => :drag(reports.drag_report(model))
     :stall => :stall(reports.stall_report(model))
     :load => :load(reports.load_report(model))
   }
-
-  @left -= kind.price
-  @tests.push(Test { id, kind, price: kind.price, shape, ready_at, report })
 }
 
 // What the tests that have come back say about the week's batch, whichever wings they were of.
@@ -142,7 +165,13 @@ spec fn if_tested<T: Exact>(account: Account, kind: Kind, now: Moment, figure: T
   if account.has_result(kind, now) { figure } else { none }
 }
 
-// Whether this is `earlier` with some more tests bought.
-pub fn Account.follows(self, earlier: Account) -> Bool {
-  @granted == earlier.granted and @tests.first_items(earlier.tests.size) == earlier.tests
+// Whether this is `earlier` with some more tests bought, or some corrected that aren't back yet.
+pub fn Account.follows(self, earlier: Account, now: Moment) -> Bool {
+  @granted == earlier.granted
+    and @tests.size >= earlier.tests.size
+    and every i in 0..earlier.tests.size { earlier.tests[i].may_become(@tests[i], now) }
+}
+
+fn Test.may_become(self, later: Test, now: Moment) -> Bool {
+  later == self or (now < @ready_at and later.id == @id and later.ready_at == @ready_at)
 }

@@ -1,5 +1,5 @@
 import time { Date }
-import ./samples { trainer }
+import ./samples { hook, trainer }
 
 const friday = Date { year: 2027, month: 3, day: 5 }.start_of_day()
 
@@ -55,4 +55,60 @@ test "each test gives its own figures of the batch, from 06:00 the next day" {
   expect account.known_at(current, friday - 18h) == expected
   expect account.known_at(current, friday + 6h)
     == Known { ..expected, skin_drag_percent: real.skin_drag_percent }
+}
+
+test "a test can be corrected until it's back, and then only to what it already is" {
+  current = Week.draw(friday + 16h)
+  (kind, shape) = each((Kind.drag, trainer()), (Kind.load, trainer()), (Kind.stall, hook()))
+  var account = Account()
+  account.buy("", :stall, trainer(), current, friday - 1h)
+  bought = copy account
+
+  back = friday + each(6h, 16h - 1ms)
+  expect account.correct(0, kind, shape, current, back) fails :already_back
+  account.correct(0, :stall, trainer(), current, back)
+  expect account == bought
+
+  account.correct(0, kind, shape, current, friday + 6h - 1ms)
+  expect account.tests[0].kind == kind and account.tests[0].shape == shape
+}
+
+type Place = Int where 0 <= it <= 4
+type Hours = Int where 0 <= it <= 9
+
+// After a wait, it corrects the test at this place if there is one, and otherwise buys a test.
+data Step { wait: Hours, at: Place, kind: Kind, is_hook: Bool }
+
+data Order { at: Moment, kind: Kind, shape: Wing }
+
+fn account_after(orders: [Order], current: Week) -> Account {
+  var account = Account()
+  for i, order in orders {
+    account.buy("{i}", order.kind, order.shape, current, order.at)
+  }
+
+  account
+}
+
+test "corrections leave what those orders would have, and every result that was shown" (
+  steps: [Step; 8],
+) {
+  current = Week.draw(friday + 16h)
+  var account = Account(), orders = List<Order>(), now = friday - 80h
+  for Step { wait, at, kind, is_hook } in steps {
+    now += 1h * wait
+    shape = if is_hook { hook() } else { trainer() }
+    shown = account.tests.filter(bought => bought.report_at(now) is not none)
+    if at < orders.size {
+      account.correct(at, kind, shape, current, now) catch _ { continue }
+      orders[at] = Order { ..orders[at], kind, shape }
+    } else {
+      account.buy("{orders.size}", kind, shape, current, now) catch _ { continue }
+      orders.push(Order { at: now, kind, shape })
+    }
+
+    expect account.tests.filter(bought => bought.report_at(now) is not none) == shown
+  }
+
+  expect account == account_after(orders, current)
 }
