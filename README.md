@@ -69,6 +69,7 @@ Would a broader wing have done better? She saves one, and replays Friday with it
 | `GET`, `POST /wings`; `GET`, `DELETE /wings/:id` | A team | Its saved wings |
 | `GET /wings/:id/analysis` | A team | Lift along the span, drag, weight, and where it stalls and breaks |
 | `GET`, `POST /weeks/:friday/tests` | A team | Its credits and tunnel tests |
+| `PUT /weeks/:friday/tests/:id` | A team | Correct a test's `wing_id` and `kind`, until its result is back |
 | `POST /weeks/:friday/practice` | A team | How one to four `wing_ids` do in an open week's trials |
 | `GET /weeks/:friday/practice/:wing_id/:trial` | A team | One trial's `course` and `materials`, and the wing's log |
 | `GET`, `PUT`, `DELETE /weeks/:friday/entry` | A team | Its entry |
@@ -77,7 +78,7 @@ Would a broader wing have done better? She saves one, and replays Friday with it
 | `GET`, `POST /teams`; `PUT`, `DELETE /teams/:id/members/:name` | The organizer | Teams and who's on them |
 | `GET /healthz` | Anyone | Whether the server is up |
 
-Send an `Idempotency-Key` header with a purchase, and it's safe to send it again.
+Send an `Idempotency-Key` header with a purchase or a correction, and it's safe to send it again.
 
 ## The game
 
@@ -88,6 +89,10 @@ long wing has less induced drag, but is much heavier. A narrow part is light, bu
 **The tunnel.** The free analysis uses the handbook's materials. Each week's real batch has up to 20% more
 or less strength, 15% more or less skin drag, and stalls a little sooner or later. A team has 5 credits a
 week, which don't carry over. A `drag` test costs 1, a `stall` test 2 and a `load` test 3.
+
+Anyone on the team can correct a test to another wing or kind, as often as they like, until its result is
+back. It keeps its `id`, its `ready_at` and its place in the list, and the team pays the difference in price
+or gets it back. After that, a change is refused with 409 `already_back`.
 
 **The flight** is eight legs, each a glide of 8 to 15 km and a climb in a thermal. The same pilot flies
 every glider, at the fastest speed (22 to 50 m/s) and bank for it, with no regard for its limits.

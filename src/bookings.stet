@@ -1,4 +1,4 @@
-// The routes for buying tunnel tests and reading their results.
+// The routes for buying and correcting tunnel tests, and reading their results.
 import error
 import json { Json }
 import time { Date }
@@ -13,6 +13,7 @@ import ./wing { Wing }
 pub fn add_routes(edit router: http.Router<Text>) {
   router.read("GET /weeks/:friday/tests", list)
   router.write("POST /weeks/:friday/tests", buy)
+  router.write("PUT /weeks/:friday/tests/:id", correct)
 }
 
 data TestResponse is Json {
@@ -72,8 +73,7 @@ fn buy(caller: SignedIn<Text>, request: Request, friday: Date, order: Order) -> 
       fail match refusal {
         :too_late =>
           error.conflict("the result wouldn't be back before the flight", code: "too_late")
-        :too_few_credits =>
-          error.new(402, "your team has too few credits left", code: "too_few_credits")
+        :too_few_credits => too_few_credits()
       }
     }
 
@@ -81,4 +81,38 @@ fn buy(caller: SignedIn<Text>, request: Request, friday: Date, order: Order) -> 
     bought = account.tests[account.tests.size - 1]
     Created(Receipt { credits_left: account.left, test: describe(bought, tx.now) }).respond()
   })
+}
+
+fn correct(
+  caller: SignedIn<Text>,
+  request: Request,
+  friday: Date,
+  id: Str,
+  order: Order,
+) -> Response {
+  database.write(request, caller, (state, tx) => {
+    teammate = access.writer_for(state, tx)
+    current = error.found(state.weeks.get(friday))
+    if not current.is_open(tx.now) {
+      fail error.conflict("that week's tests have closed", code: "too_late")
+    }
+
+    var account = teammate.account(state, friday)
+    at = error.found(account.tests.find_where(bought => bought.id == id))
+    shape = teammate.wing(state, order.wing_id)
+    account.correct(at, order.kind, shape, current, tx.now) catch refusal {
+      fail match refusal {
+        :too_few_credits => too_few_credits()
+        :already_back => error.conflict("that test's result is already back", code: "already_back")
+      }
+    }
+
+    state.accounts.put((friday, teammate.team()), Private(teammate.team(), account))
+    corrected = describe(account.tests[at], tx.now)
+    http.json_of(200, Receipt { credits_left: account.left, test: corrected })
+  })
+}
+
+fn too_few_credits() -> error.Error {
+  error.new(402, "your team has too few credits left", code: "too_few_credits")
 }

@@ -46,6 +46,7 @@ claim never uses Week.measure except [tunnel.Account.known_at]
 
 // Any other route could buy with a new account that it never saves, or ask for tomorrow's report.
 claim never uses tunnel.Account.buy except [bookings.buy]
+claim never uses tunnel.Account.correct except [bookings.correct]
 claim never uses tunnel.Test.report_at except [bookings.describe]
 claim never uses tunnel.Account.known_at except [practice.briefing_for]
 

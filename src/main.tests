@@ -69,6 +69,17 @@ fn buy(intern: TestClient, wing_id: Str, kind: Str, week_path: Str = this_week) 
   intern.post("{week_path}/tests", json.object().put("wing_id", wing_id).put("kind", kind).finish())
 }
 
+fn correct(
+  intern: TestClient,
+  test_id: Str,
+  wing_id: Str,
+  kind: Str,
+  week_path: Str = this_week,
+) -> Reply {
+  order = json.object().put("wing_id", wing_id).put("kind", kind).finish()
+  intern.put("{week_path}/tests/{test_id}", order)
+}
+
 fn credits(intern: TestClient) -> Int { intern.get("{this_week}/tests").int_at("credits_left") }
 
 // Returns the wing's id.
@@ -360,15 +371,16 @@ test "no other team can tell that a test was bought, or a wing entered" {
       buy(ann, id, "load")
     })
 
-    // This one tries every write, so it can't have a wing to analyze. See `membership_writes`.
+    // This one tries every write, so it can't have a wing to analyze. See `costly_writes`.
     _ = ann.delete("/wings/{id}")
     wait(day, jumps: 4)
   })
 }
 
 // two_worlds tries each figure of an analysis in each input, and with these routes that outgrows
-// the test runner's memory. So a scene that keeps a wing leaves them out.
-const membership_writes: List<Str> = [
+// the test runner's memory. So a scene that keeps a wing leaves them out, and sends its own
+// corrections.
+const costly_writes: List<Str> = [
   "POST /join",
   "POST /login",
   "POST /logout",
@@ -376,6 +388,7 @@ const membership_writes: List<Str> = [
   "POST /teams",
   "PUT /teams/:id/members/:name",
   "DELETE /teams/:id/members/:name",
+  "PUT /weeks/:friday/tests/:id",
 ]
 
 // A team that has used every route of its own, so that the search knows a request for each.
@@ -388,7 +401,7 @@ fn busy_team(name: Str) -> TestClient {
 
 test "no outsider can tell that a team has a wing, an entry or a result" {
   set_time_limit(5m)
-  two_worlds.run(with_short_paths, except: membership_writes, worlds => {
+  two_worlds.run(with_short_paths, except: costly_writes, worlds => {
     (ann, bo, olga) = (new_team("ann"), busy_team("bo"), log_in("olga"))
     saved = worlds.secretly(owner: ann, outsiders: [bo, olga, anonymous()], () => {
       reply = ann.post("/wings", json.encode(hook()))
@@ -398,6 +411,8 @@ test "no outsider can tell that a team has a wing, an entry or a result" {
     })
 
     // Bo has learned its id, and guessed its name and its shape.
+    bos_test = bo.get("{this_week}/tests").text_at("tests.0.id")
+    _ = correct(bo, bos_test, saved.text_at("id"), "load")
     wait(day, jumps: 4)
     _ = enter(bo, saved.text_at("id"))
     _ = buy(bo, saved.text_at("id"), "load")
@@ -406,10 +421,35 @@ test "no outsider can tell that a team has a wing, an entry or a result" {
   })
 }
 
+test "no outsider can tell that a test was corrected, even by trying to correct it" {
+  set_time_limit(5m)
+  two_worlds.run(with_short_paths, except: costly_writes, worlds => {
+    (ann, bo, olga) = (new_team("ann"), busy_team("bo"), log_in("olga"))
+    corrected = worlds.secretly(owner: ann, outsiders: [bo, olga, anonymous()], () => {
+      id = buy(ann, save_wing(ann, trainer()), "drag").text_at("test.id")
+      correct(ann, id, save_wing(ann, hook()), "load")
+    })
+
+    // They try while it's pending, and again once it's back.
+    guess = save_wing(bo, hook())
+    for _ in 0..2 {
+      for outsider in [bo, olga, anonymous()] {
+        for kind in ["drag", "load"] {
+          _ = correct(outsider, corrected.text_at("test.id"), guess, kind)
+        }
+      }
+
+      wait(day, jumps: 4)
+    }
+
+    for outsider in [bo, olga, anonymous()] { _ = outsider.post("/analysis", json.encode(hook())) }
+  })
+}
+
 // Each wing breaks on the first leg, in a different place, so the public times are the same.
 test "no outsider can tell which wing a team flew, or what its log says" {
   set_time_limit(5m)
-  two_worlds.run(with_short_paths, except: membership_writes, worlds => {
+  two_worlds.run(with_short_paths, except: costly_writes, worlds => {
     (ann, bo, olga) = (new_team("ann"), busy_team("bo"), log_in("olga"))
     _ = worlds.secretly_either(
       owner: ann,
@@ -447,7 +487,7 @@ fn open_next_week(bias: Bias, buyer: TestClient, wing_id: Str) -> Reply {
 
 test "nobody can tell a week's exact weather or materials before its deadline" {
   set_time_limit(5m)
-  two_worlds.run(with_short_paths, except: membership_writes, worlds => {
+  two_worlds.run(with_short_paths, except: costly_writes, worlds => {
     (ann, olga) = (busy_team("ann"), log_in("olga"))
     draw_next_week(edit worlds, [ann, olga, anonymous()])
 
@@ -461,7 +501,7 @@ test "nobody can tell a week's exact weather or materials before its deadline" {
 
 test "a team can tell nothing of a result before it's due" {
   set_time_limit(5m)
-  two_worlds.run(with_short_paths, except: membership_writes, worlds => {
+  two_worlds.run(with_short_paths, except: costly_writes, worlds => {
     (ann, bo) = (new_team("ann"), new_team("bo"))
     draw_next_week(edit worlds, [ann, bo])
 
@@ -472,7 +512,13 @@ test "a team can tell nothing of a result before it's due" {
       expect enter(intern, id, next_week).status() == 200
     }
 
+    // Nor does correcting it, to each kind of test of a wing that breaks.
     wait_until("2027-03-07T05:00:00")
+    (pending, frail) = (bo.get("{next_week}/tests").text_at("tests.0.id"), save_wing(bo, wasp()))
+    for kind in ["drag", "stall", "load"] {
+      expect correct(bo, pending, frail, kind, next_week).status() == 200
+    }
+
     for intern in [ann, bo] { _ = intern.post("/analysis", json.encode(hook())) }
   })
 }
@@ -944,6 +990,197 @@ test "practice follows from the date, the outline and the team's own results alo
   })
 }
 
+// Buys a test of Trainer, and returns its id.
+fn Hangar.order(self, kind: Str) -> Text { buy(@intern, @trainer, kind).text_at("test.id") }
+
+fn Hangar.tests(self) -> Reply { @intern.get("{this_week}/tests") }
+
+fn Hangar.kinds(self) -> List<Text> {
+  listed = @tests()
+  List.filled_by(listed.int_at("tests.size"), i => listed.text_at("tests.{i}.kind"))
+}
+
+test "a corrected test is as if it had been ordered that way" {
+  with_server(() => {
+    (kites, owls) = (new_hangar("kites"), new_hangar("owls"))
+    bought = buy(kites.intern, kites.trainer, "drag")
+    wait(1h)
+    reply = correct(kites.intern, bought.text_at("test.id"), kites.broad, "load")
+    expect reply.status() == 200 and reply.int_at("credits_left") == 2
+    for field in ["test.id", "test.ready_at"] {
+      expect reply.text_at(field) == bought.text_at(field)
+    }
+
+    expect reply.text_at("test.kind") == "load" and reply.int_at("test.price") == 3
+    expect reply.text_at("test.wing.name") == "Broad" and not reply.contains("result")
+    expect kites.tests().json_at("tests") == "[{reply.json_at("test")}]"
+    expect buy(owls.intern, owls.broad, "load").json_at("test.wing") == reply.json_at("test.wing")
+
+    wait_until("2027-03-02T06:00:00")
+    expect kites.tests().json_at("tests.0.result") == owls.tests().json_at("tests.0.result")
+    known = json.decode<Known>(kites.practice().json_at("known"))
+    expect known.spar_strength_percent is some(real)
+      and known == Known { spar_strength_percent: real }
+    expect kites.practice().json_at("known") == owls.practice().json_at("known")
+  })
+}
+
+test "a test that's corrected to a cheaper kind keeps its place, and frees the difference" {
+  with_server(() => {
+    kites = new_hangar("kites")
+    (load, _) = (kites.order("load"), kites.order("stall"))
+    expect credits(kites.intern) == 0
+    expect correct(kites.intern, load, kites.trainer, "drag").int_at("credits_left") == 2
+    expect kites.kinds() == ["drag", "stall"]
+    expect buy(kites.intern, kites.trainer, "stall").int_at("credits_left") == 0
+  })
+}
+
+test "a correction needs credits for just the difference" {
+  with_server(() => {
+    (kites, owls) = (new_hangar("kites"), new_hangar("owls"))
+    (_, _, kites_drag) = (kites.order("stall"), kites.order("stall"), kites.order("drag"))
+    before = kites.tests()
+    expect before.int_at("credits_left") == 0
+    expect is_refusal(
+      correct(kites.intern, kites_drag, kites.broad, "load"),
+      402,
+      "too_few_credits",
+    )
+    expect kites.tests().body == before.body
+
+    (_, owls_drag) = (owls.order("stall"), owls.order("drag"))
+    expect credits(owls.intern) == 2
+    expect correct(owls.intern, owls_drag, owls.broad, "load").int_at("credits_left") == 0
+    expect owls.kinds() == ["stall", "load"]
+  })
+}
+
+test "a correction can be sent twice, and outlasts its wing and a restart" {
+  with_server(() => {
+    kites = new_hangar("kites")
+    (ann, id) = (kites.intern, kites.order("stall"))
+    broad = json.decode<Wing>(ann.get("/wings/{kites.broad}").body)
+    first = correct(ann, id, kites.broad, "stall")
+    second = correct(ann, id, kites.broad, "stall")
+    expect first.status() == 200 and second.status() == 200
+    expect first.body == second.body and first.int_at("credits_left") == 3
+    for wing_id in [kites.trainer, kites.broad] {
+      expect ann.delete("/wings/{wing_id}").status() == 204
+    }
+
+    kill()
+    start([])
+    wait_until("2027-03-02T06:00:00")
+    stall = json.decode<reports.StallReport>(kites.tests().json_at("tests.0.result.stall"))
+    wait_until("2027-03-05T16:00:10")
+    expect stall == reports.stall_report(Glider(broad, batch_of(ann.get(this_week))))
+  })
+}
+
+test "teammates who correct at the same time can't spend a credit twice" {
+  with_server(() => {
+    kites = new_hangar("kites")
+    team = [kites.intern, add_teammate(kites.intern, "amy")]
+    ids = [kites.order("drag"), kites.order("drag")]
+    statuses = simulate(only: [], () => {
+      tasks.map_index(2, i => correct(team[i], ids[i], kites.trainer, "load").status())
+    })
+
+    expect statuses.sorted() == [200, 402] and credits(kites.intern) == 1
+    expect kites.kinds().map(kind => if kind == "load" { 200 } else { 402 }) == statuses
+    expect kites.kinds().sorted() == ["drag", "load"]
+  })
+}
+
+test "a correction is refused for the first thing that's wrong, and changes nothing" {
+  with_server(() => {
+    (kites, owls, cy) = (new_hangar("kites"), new_hangar("owls"), sign_up("cy"))
+    (ann, id, wing_id) = (kites.intern, kites.order("drag"), kites.broad)
+    before = kites.tests()
+    expect before.int_at("credits_left") == 4
+
+    unknown = correct(owls.intern, "nothing", owls.trainer, "load")
+    expect is_refusal(unknown, 404, "not_found")
+    expect correct(owls.intern, id, owls.trainer, "load").body == unknown.body
+    for other in [owls.trainer, "nothing"] {
+      expect correct(ann, id, other, "load").body == unknown.body
+    }
+
+    expect correct(ann, id, wing_id, "load", next_week).status() == 404
+    expect is_refusal(correct(cy, id, wing_id, "load"), 403, "no_team")
+    expect is_refusal(correct(cy, id, wing_id, "load", next_week), 403, "no_team")
+    for intern in [ann, cy] {
+      expect correct(intern, id, wing_id, "smoke").status() == 400
+      for body in [`{"kind":"load"}`, json.object().put("wing_id", wing_id).finish()] {
+        expect intern.put("{this_week}/tests/{id}", body).status() == 400
+      }
+    }
+
+    expect kites.tests().body == before.body and credits(owls.intern) == 5
+
+    wait_until("2027-03-05T15:59:59")
+    back = kites.tests()
+    expect correct(ann, id, kites.trainer, "drag").status() == 200
+    wait_until("2027-03-05T16:00:00")
+    expect is_refusal(correct(ann, id, wing_id, "load"), 409, "too_late")
+    expect is_refusal(correct(ann, id, kites.trainer, "drag"), 409, "too_late")
+    expect is_refusal(correct(ann, "nothing", "nothing", "load"), 409, "too_late")
+    wait(10s)
+    expect correct(ann, id, wing_id, "load", next_week).status() == 404
+    expect kites.tests().body == back.body
+    expect kites.kinds() == ["drag"] and credits(ann) == 4
+  })
+}
+
+test "a result that's back can't be traded for another, or for credits" {
+  with_server(() => {
+    kites = new_hangar("kites")
+    wait_until("2027-03-04T23:00:00")
+    (ann, id, _) = (kites.intern, kites.order("load"), kites.order("stall"))
+    wait_until("2027-03-05T05:59:59")
+    expect correct(ann, id, kites.trainer, "stall").int_at("credits_left") == 1
+
+    wait_until("2027-03-05T06:00:00")
+    (back, known) = (kites.tests(), kites.practice().json_at("known"))
+    for (wing_id, kind) in [
+      (kites.trainer, "drag"),
+      (kites.trainer, "load"),
+      (kites.broad, "stall"),
+    ] {
+      expect is_refusal(correct(ann, id, wing_id, kind), 409, "already_back")
+    }
+
+    expect correct(ann, id, kites.trainer, "stall").json_at("test") == back.json_at("tests.0")
+    expect kites.tests().body == back.body and kites.practice().json_at("known") == known
+  })
+}
+
+test "an unknown wing or too few credits is refused as such, even once the result is back" {
+  with_server(() => {
+    kites = new_hangar("kites")
+    (id, _) = (kites.order("stall"), kites.order("load"))
+    wait_until("2027-03-02T06:00:00")
+    expect correct(kites.intern, id, "nothing", "load").status() == 404
+    expect is_refusal(correct(kites.intern, id, kites.broad, "load"), 402, "too_few_credits")
+  })
+}
+
+test "whatever fails, a correction happens whole or not at all, and a retry isn't charged again" {
+  with_server(() => {
+    kites = new_hangar("kites")
+    (keyed, id) = (kites.intern.with_header("idempotency-key", "a"), kites.order("drag"))
+    before = kites.tests()
+    reply = simulate(() => correct(keyed, id, kites.broad, "load"))
+    saved = kites.tests()
+
+    expect correct(keyed, id, kites.broad, "load").int_at("credits_left") == 2
+    after = kites.tests()
+    expect after.int_at("credits_left") == 2 and kites.kinds() == ["load"]
+    expect saved.body == after.body or (saved.body == before.body and reply.end is not :status(200))
+  })
+}
+
 test "a full league flies on one Friday" {
   set_time_limit(5m)
   with_server(() => {
@@ -1022,7 +1259,11 @@ fn set_up_customer(name: Str) -> Customer {
   _ = intern.delete("{open_week(intern)}/entry")
   _ = enter(intern, id, open_week(intern))
   _ = sign_up("{name}3").delete("/me")
-  for kind in ["drag", "stall"] { _ = buy(intern, id, kind, open_week(intern)) }
+  for kind in ["drag", "stall"] {
+    bought = buy(intern, id, "load", open_week(intern)).text_at("test.id")
+    _ = correct(intern, bought, id, kind, open_week(intern))
+  }
+
   _ = practice_with(intern, [id], open_week(intern))
   _ = get_trial(intern, id, 1, open_week(intern))
 
