@@ -8,6 +8,7 @@ import server/verbs { Verbs }
 import ./access
 import ./state { database }
 import ./tunnel { Kind, Report, Test }
+import ./turns
 import ./wing { Wing }
 
 pub fn add_routes(edit router: http.Router<Text>) {
@@ -46,7 +47,7 @@ pub proof fn pending_tests_look_alike(one: Test, other: Test, now: Moment) {
 data TestsResponse is Json { credits_left: Int, prices: Map<Text, Int>, tests: List<TestResponse> }
 
 fn list(caller: SignedIn<Text>, request: Request, friday: Date) -> TestsResponse {
-  now = Clock.now()
+  now = turns.settled_now(caller)
   database.read(request, state => {
     teammate = access.reader_for(state, caller)
     _ = error.found(state.weeks.get(friday))
@@ -90,26 +91,29 @@ fn correct(
   id: Str,
   order: Order,
 ) -> Response {
-  database.write(request, caller, (state, tx) => {
-    teammate = access.writer_for(state, tx)
-    current = error.found(state.weeks.get(friday))
-    if not current.is_open(tx.now) {
-      fail error.conflict("that week's tests have closed", code: "too_late")
-    }
-
-    var account = teammate.account(state, friday)
-    at = error.found(account.tests.find_where(bought => bought.id == id))
-    shape = teammate.wing(state, order.wing_id)
-    account.correct(at, order.kind, shape, current, tx.now) catch refusal {
-      fail match refusal {
-        :too_few_credits => too_few_credits()
-        :already_back => error.conflict("that test's result is already back", code: "already_back")
+  turns.in_turn(caller, () => {
+    database.write(request, caller, (state, tx) => {
+      teammate = access.writer_for(state, tx)
+      current = error.found(state.weeks.get(friday))
+      if not current.is_open(tx.now) {
+        fail error.conflict("that week's tests have closed", code: "too_late")
       }
-    }
 
-    state.accounts.put((friday, teammate.team()), Private(teammate.team(), account))
-    corrected = describe(account.tests[at], tx.now)
-    http.json_of(200, Receipt { credits_left: account.left, test: corrected })
+      var account = teammate.account(state, friday)
+      at = error.found(account.tests.find_where(bought => bought.id == id))
+      shape = teammate.wing(state, order.wing_id)
+      account.correct(at, order.kind, shape, current, tx.now) catch refusal {
+        fail match refusal {
+          :too_few_credits => too_few_credits()
+          :already_back =>
+            error.conflict("that test's result is already back", code: "already_back")
+        }
+      }
+
+      state.accounts.put((friday, teammate.team()), Private(teammate.team(), account))
+      corrected = describe(account.tests[at], tx.now)
+      http.json_of(200, Receipt { credits_left: account.left, test: corrected })
+    })
   })
 }
 

@@ -12,6 +12,7 @@ import server/members
 import server/private_rows
 import server/rules
 import server/saved_state
+import server/slots
 import ./access
 import ./accounts
 import ./bookings
@@ -85,7 +86,11 @@ fn main() {
 
   // Check the settings first, since opening the data may upgrade it, and that can't be undone.
   http_config.validate(host)
-  with saved_state.Store = database.open() { serve(host, port, add_routes) }
+
+  // There's one table of slots, so that a team's turns hold across the cores.
+  with saved_state.Store = database.open(), slots.Slots = slots.SlotTable.new() {
+    serve(host, port, add_routes)
+  }
 }
 
 fn serve(host: Host, port: net.Port, routes: readonly fn(edit http.Router<Text>)) {

@@ -1156,6 +1156,38 @@ test "a result that's back can't be traded for another, or for credits" {
   })
 }
 
+// Each way to see a test's result or its figures.
+type View = list | practice | trial
+
+fn View.seen_by(self, intern: TestClient, wing_id: Str) -> Text {
+  match self {
+    :list => intern.get("{this_week}/tests").json_at("tests")
+    :practice => practice_with(intern, [wing_id]).json_at("known")
+    :trial => get_trial(intern, wing_id, 1).json_at("materials")
+  }
+}
+
+// The correction is in time, but the disk is still saving it at 06:00.
+test "a correction at the last moment doesn't let a teammate see the old result too" {
+  view = each(View.all)
+  with_server(() => {
+    kites = new_hangar("kites")
+    (ann, amy, id) = (kites.intern, add_teammate(kites.intern, "amy"), kites.order("load"))
+    wait_until("2027-03-02T05:59:59")
+    scenarios.set_disk_fault(:slow(3s))
+    (corrected, seen) = tasks.all(
+      () => correct(ann, id, kites.trainer, "drag"),
+      () => {
+        wait(2s)
+        view.seen_by(amy, kites.trainer)
+      },
+    )
+
+    scenarios.set_disk_fault(:ok)
+    expect corrected.status() == 200 and seen == view.seen_by(amy, kites.trainer)
+  })
+}
+
 test "an unknown wing or too few credits is refused as such, even once the result is back" {
   with_server(() => {
     kites = new_hangar("kites")

@@ -12,6 +12,7 @@ import ./pilot
 import ./state { database, State }
 import ./tally { Tally }
 import ./trials { Briefing, Trial, TrialNumber }
+import ./turns
 import ./weather { Leg }
 import ./wing { Wing }
 
@@ -46,7 +47,7 @@ pub fn compare_wings(
   friday: Date,
   lineup: Lineup,
 ) -> PracticeResponse {
-  now = Clock.now()
+  now = turns.settled_now(caller)
   (briefing, shapes) = database.read(request, state => {
     teammate = access.reader_for(state, caller)
     briefing = briefing_for(teammate, state, friday, now)
@@ -76,7 +77,7 @@ pub fn show_trial(
   wing_id: Str,
   trial: Int,
 ) -> TrialResponse {
-  now = Clock.now()
+  now = turns.settled_now(caller)
   database.read(request, state => {
     teammate = access.reader_for(state, caller)
     briefing = briefing_for(teammate, state, friday, now)
