@@ -108,6 +108,29 @@ pub type CorrectionRefusal = too_few_credits | already_back
 // Makes the test at this place in the list that kind of test of that wing.
 pub fn Account.correct(edit self, at: Int, kind: Kind, shape: Wing, current: Week, now: Moment) {
   require 0 <= at < @tests.size and current.is_open(now)
+  spec was = (old @tests)[at]
+  spec is_same = kind == was.kind and shape == was.shape
+
+  claim if fails or is_same { identical(self, old self) }
+  claim succeeds == (is_same or (kind.price <= old @left + was.price and now < was.ready_at))
+
+  // Nobody gets a second result, or credits back, for a test that they could have read.
+  claim if was.report_at(now) is not none { identical(self, old self) }
+
+  claim @granted == old @granted and @tests.size == (old @tests).size
+  claim every i in 0..@tests.size { i == at or @tests[i] == (old @tests)[i] }
+  claim @tests[at].id == was.id and @tests[at].ready_at == was.ready_at
+  claim if succeeds { @tests[at].kind == kind and @tests[at].shape == shape }
+  claim if succeeds and not is_same {
+    @tests[at].price == kind.price and @left == old @left + was.price - kind.price and match kind {
+      :drag => @tests[at].report is :drag(report)
+        and report == reports.drag_report(Glider(shape, current.hidden().batch))
+      :stall => @tests[at].report is :stall(report)
+        and report == reports.stall_report(Glider(shape, current.hidden().batch))
+      :load => @tests[at].report is :load(report)
+        and report == reports.load_report(Glider(shape, current.hidden().batch))
+    }
+  }
 
   mistaken = @tests[at]
   if kind == mistaken.kind and shape == mistaken.shape { return }
@@ -121,6 +144,26 @@ pub fn Account.correct(edit self, at: Int, kind: Kind, shape: Wing, current: Wee
   report = run_test(kind, shape, current)
   @left -= difference
   @tests[at] = Test { ..mistaken, kind, price: kind.price, shape, report }
+}
+
+// Buying a test and correcting it leaves the account that the right order would have.
+pub fn is_as_if_ordered(
+  account: Account,
+  id: Str,
+  wrong: (Kind, Wing),
+  right: (Kind, Wing),
+  current: Week,
+  bought_at: Moment,
+  now: Moment,
+) -> Bool {
+  require current.is_open(now)
+  claim result
+
+  var corrected = copy account, ordered = copy account
+  corrected.buy(id, wrong.0, wrong.1, current, bought_at) catch _ { return true }
+  corrected.correct(account.tests.size, right.0, right.1, current, now) catch _ { return true }
+  ordered.buy(id, right.0, right.1, current, bought_at) catch _ { return false }
+  corrected == ordered
 }
 
 fn run_test(kind: Kind, shape: Wing, current: Week) -> Report {
