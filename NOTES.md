@@ -42,6 +42,8 @@
 - A correction to the kind and wing that a test already has changes nothing, even once its result is back.
   The wing has to be one that's still saved, and it's the same wing if its name and stations are.
 - A test that was bought on Thursday can be corrected until 06:00 on Friday, though none can be bought then.
+- Whether a result is back goes by the server's clock. If that's set back to before its `ready_at`, the
+  result is hidden again, and the test can be corrected, unless its week has closed.
 - While a team's correction is being saved, its list of tests, its practice and its other corrections wait
   for that. After 10 s they get 503 `busy`.
 - The analysis uses the handbook's materials. The tunnel and the flight use the week's batch.

@@ -28,7 +28,7 @@ An intern signs up, and the organizer puts them on a team:
     curl -s -X PUT $api/teams/$team/members/ann -H "$olga"
 
 She reads the outline, saves a wing, looks at its analysis, practices with it, reads one of its
-trials, buys a test and enters:
+trials, buys a drag test, corrects it to a load test and enters:
 
     friday=$(curl -s $api/weeks -H "$ann" | field friday)
     curl -s $api/weeks/$friday -H "$ann"
@@ -39,7 +39,8 @@ trials, buys a test and enters:
     curl -s $api/wings/$wing/analysis -H "$ann"
     curl -s $api/weeks/$friday/practice -H "$ann" --json "{\"wing_ids\":[\"$wing\"]}"
     curl -s $api/weeks/$friday/practice/$wing/1 -H "$ann"
-    curl -s $api/weeks/$friday/tests -H "$ann" --json "{\"wing_id\":\"$wing\",\"kind\":\"load\"}"
+    test=$(curl -s $api/weeks/$friday/tests -H "$ann" --json "{\"wing_id\":\"$wing\",\"kind\":\"drag\"}" | field id)
+    curl -s -X PUT $api/weeks/$friday/tests/$test -H "$ann" --json "{\"wing_id\":\"$wing\",\"kind\":\"load\"}"
     curl -s -X PUT $api/weeks/$friday/entry -H "$ann" --json "{\"wing_id\":\"$wing\"}"
 
 The test comes back at 06:00 UTC the next day, so on a Friday it's too late to buy one for that week.
@@ -134,12 +135,19 @@ over the legs that both completed.
   never change, and it closes no sooner than its deadline. Until then, two weeks with the same deadline
   and outline are listed and shown alike. That no other reply gives them away is only tested.
 - A test takes exactly its price, and a refusal takes nothing. The tunnel refuses only for too few
-  credits or too little time. A team's credits left and spent add up to what it was granted, and no test
-  is refunded or replaced. That the route finds the right wing and week, and saves the purchase, is only
+  credits or too little time. A team's credits left and spent add up to what it was granted. That the
+  route finds the right wing and week, and saves the purchase, is only tested.
+- A correction takes or gives back exactly the difference in price, and touches no other test. One that's
+  refused, or that names what the test already is, changes nothing. In an open week, the tunnel refuses it
+  only for too few credits or a result that's back. Buying a test and then correcting it leaves the very
+  account that the right order would have. The same for longer runs of orders, and that the route finds
+  the right test and wing and keeps to the deadline, are only tested.
+- No route can remove a test, change its `id` or `ready_at`, or change it at all once it's due by the
+  server's clock. That nobody sees the old result while a last-moment correction is being saved is only
   tested.
-- A test's result is the kind of report that was ordered, on that wing built from the week's batch. It's
-  due at 06:00 the next day, and until then a test is shown alike whatever its result. The figures in a
-  report are only tested.
+- A test's result is the kind of report that was last ordered, on that wing built from the week's batch.
+  It's due at 06:00 the day after it was bought, and until then a test is shown alike whatever its result.
+  The figures in a report are only tested.
 - A team's wings, tests, entries and logs are read only for someone on that team, or by Friday's job and
   the store's rules. Only that team changes the first three, and its entry only before the deadline.
   Only an organizer seats people, so the organizer is trusted not to seat a spy. That no count or
@@ -174,9 +182,10 @@ entry flown.
   whatever another team's wings, entry, tests or log are, and whatever a week's hidden weather and
   materials or a pending result are. The routes that change accounts and teams are tried only with an
   entry and a test as the secret, and how long a reply takes isn't compared. Practice and replays are
-  tried there at stand-in paths, with one wing at a time and only the first trial.
+  tried there at stand-in paths, with one wing at a time and only the first trial. Corrections are mostly
+  tried there with chosen requests, and not with every input.
 - That trials are spread as real weeks are and stay the same, practice's tallies against the trials' logs,
   a replay's standing, and that four wings practice within a second.
 - That whoever can sign up can be seated.
 - The deadline's day and time, places and league totals, that the routes send what these functions
-  return, and that crashes, retries and races charge a test once and fly each entry once.
+  return, and that crashes, retries and races charge a test or a correction once and fly each entry once.
