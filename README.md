@@ -127,65 +127,71 @@ over the legs that both completed.
 
 ## How sure it is
 
-**Proved,** for calls that don't panic, and taking the store's own code on trust:
-- **Same air.** No route or job can save a flight that isn't its entry's wing, flown leg by leg through
-  the course and with the batch that its week reveals. A flight is never changed, and the times saved
-  for the standings are its own. Friday's job leaves no entry out. That it runs is only tested.
-- Every leg's thermal, wind and gust are within the announced outline. A week's weather and materials
-  never change, and it closes no sooner than its deadline. Until then, two weeks with the same deadline
-  and outline are listed and shown alike. That no other reply gives them away is only tested.
-- A test takes exactly its price, and a refusal takes nothing. The tunnel refuses only for too few
-  credits or too little time. A team's credits left and spent add up to what it was granted. That the
-  route finds the right wing and week, and saves the purchase, is only tested.
-- A correction takes or gives back exactly the difference in price, and touches no other test. One that's
-  refused, or that names what the test already is, changes nothing. In an open week, the tunnel refuses it
-  only for too few credits or a result that's back. Buying a test and then correcting it leaves the very
-  account that the right order would have. The same for longer runs of orders, and that the route finds
-  the right test and wing and keeps to the deadline, are only tested.
-- No route can remove a test, change its `id` or `ready_at`, or change it at all once it's due by the
-  server's clock. That nobody sees the old result while a last-moment correction is being saved is only
-  tested.
-- A test's result is the kind of report that was last ordered, on that wing built from the week's batch.
-  It's due at 06:00 the day after it was bought, and until then a test is shown alike whatever its result.
-  The figures in a report are only tested.
+The proofs are for calls that don't panic, and take the library's code for storage and sign-in on trust.
+
+**Proved of every route and job**
+- **Same air.** A saved flight is its entry's wing, flown leg by leg through the course and with the batch
+  that its week reveals. It never changes, and the times saved for the standings are its own.
+- A week's weather and materials never change, and it closes no sooner than its deadline.
+- A team's credits left and spent add up to what it was granted. A test is never removed, and keeps its
+  `id` and `ready_at`. Once it's due by the server's clock, it doesn't change at all.
+- Only a team changes its wings, tests and entry, and its entry only before the deadline.
 - A team's wings, tests, entries and logs are read only for someone on that team, or by Friday's job and
-  the store's rules. Only that team changes the first three, and its entry only before the deadline.
-  Only an organizer seats people, so the organizer is trusted not to seat a spy. That no count or
-  refusal gives a team's work away is only tested.
-- At the speed and bank that the pilot chose, a leg records each stall and overload and makes none up,
-  even if it ends the flight. A glider that reaches the thermal, has a circle that climbs and isn't
-  overloaded carries on. Each fault is in the log with its leg and its part, and a part is the two
-  neighboring stations around the worst place. The pilot's choices, the wing's limits and that place are
-  only tested.
-- The log's causes add up to its times, and its legs to the whole. Each cause's share is only tested.
-- The points formula gives a finisher more than anyone who came down, and a faster one no fewer than a
-  slower.
-- A team's `known` figures are the real batch's, for just the kinds of test that have come back to it, and
-  each of its trials has them. Two weeks with the same date, outline and such figures give it the same
-  trials, whatever else is hidden in them. Every trial has eight legs within the outline. That the routes
-  use the right week, team and time is only tested.
-- A trial's log is the one that Friday's pilot gives for the course and materials shown with it. That
-  practice's tallies and a replay come from the same flying is only tested.
-- A replay's gains add up to the difference in time over the legs that both flights completed. Each
-  cause's share is only tested.
+  the store's rules. That an intern who has left can't get an old reply again, by repeating its
+  `Idempotency-Key`, is only tested.
+- Only an organizer seats people. She's trusted not to seat a spy.
 - Practice and replays save nothing, which the compiler checks.
+
+**Proved of the game's rules.** These share one gap. It's only tested that each route applies them to the
+right team, week, wing, test and time, saves what they change, and sends their answer.
+- **Weather.** Every leg's thermal, wind and gust are within the announced outline. Until they close, two
+  weeks with the same deadline and outline are listed and shown alike.
+- **Buying.** A test takes exactly its price, and a refusal takes nothing. The tunnel refuses only for too
+  few credits or too little time.
+- **Correcting.** A correction takes or gives back exactly the difference in price, and touches no other
+  test. One that's refused, or that names what the test already is, changes nothing. In an open week, the
+  tunnel refuses it only for too few credits or a result that's back. Buying a test and then correcting it
+  leaves the same credits and tests as ordering it that way at first. The same for longer runs of orders,
+  and that corrections stop at the deadline, are only tested.
+- **Results.** A result is the kind of report that was last ordered, on that wing built from the week's
+  batch. It's due at 06:00 the day after it was bought, and until then a test looks the same whatever its
+  result. The figures in a report are only tested.
+- **Friday.** Friday's job leaves no entry out. That it runs is only tested.
+- **Faults.** At the speed and bank that the pilot chose, a leg records each stall and overload and makes
+  none up, even if it ends the flight. A glider that reaches the thermal, has a circle that climbs and
+  isn't overloaded carries on. Each recorded fault is in the log with its leg and its part, which is the
+  two stations on either side of a place on the wing. That this is the worst place, and that the log
+  lists no other faults, are only tested. So are the pilot's choices, the loads and the wing's limits.
+- **Times.** The log's causes add up to its times, and its legs to the whole. A replay's gains add up to
+  the difference in time over the legs that both flights completed. A time is just the sum of its causes,
+  so that it's the right time, and each cause's share, are only tested.
+- **Points.** The formula gives a finisher more than anyone who came down, and a faster one no fewer than
+  a slower.
+- **Practice.** A team learns the real batch's figures for just the kinds of test that have come back to
+  it, and nothing else that's hidden in a week affects its trials. A trial has eight legs within the
+  outline, and any known figures that it's given. That it's given the week's outline and all that the
+  team has learned is only tested.
+- **One way to fly.** A trial's log is the one that Friday's pilot gives for the course and materials
+  shown with it. That practice's tallies and a replay come from the same flying is only tested.
 
 **Checked at every change:** the rules above on what's saved, and that a week closes only with every
 entry flown.
 
 **Only tested**
 - The physics, against Glauert's figures, a horseshoe-vortex model and hand calculations, and each leg's
-  speed, bank, faults and ending, against a plain model of the rules (src/rulebook.tests).
+  speed, bank, faults and ending, against a plain model of the rules (src/rulebook.tests). Stalls are
+  looked for at 48 places along the span, so one at a sharp waist can be missed.
 - That a wing stalls or breaks just when the gust is over its report's, and that a spar is said to give
   way only where and when it would.
-- That no reply depends on a secret. The server is run twice, and has to send outsiders the same bytes
-  whatever another team's wings, entry, tests or log are, and whatever a week's hidden weather and
-  materials or a pending result are. The routes that change accounts and teams are tried only with an
-  entry and a test as the secret, and how long a reply takes isn't compared. Practice and replays are
-  tried there at stand-in paths, with one wing at a time and only the first trial. Corrections are mostly
-  tried there with chosen requests, and not with every input.
+- That no reply, count or refusal gives a secret away. The server is run twice, and has to send outsiders
+  the same bytes whatever another team's wings, entry, tests or log are, and whatever a week's hidden
+  weather and materials or a pending result are. The routes that change accounts and teams are tried only
+  with an entry and a test as the secret, and how long a reply takes isn't compared. Practice and replays
+  are tried there at stand-in paths, with one wing at a time and only the first trial. Corrections are
+  mostly tried there with chosen requests, and not with every input.
+- That nobody sees a test's old result while a last-moment correction is being saved.
 - That trials are spread as real weeks are and stay the same, practice's tallies against the trials' logs,
   a replay's standing, and that four wings practice within a second.
 - That whoever can sign up can be seated.
-- The deadline's day and time, places and league totals, that the routes send what these functions
-  return, and that crashes, retries and races charge a test or a correction once and fly each entry once.
+- The deadline's day and time, places and league totals, and that crashes, retries and races charge a
+  test or a correction once and fly each entry once.
