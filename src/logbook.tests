@@ -1,6 +1,6 @@
 import ./materials { handbook }
 import ./pilot
-import ./samples { fair, hook, paddle, tight, trainer, wasp, wing_of }
+import ./samples { fair, hook, paddle, plain, tight, trainer, waist, wasp, wing_of }
 import ./weather { Leg }
 
 test "a clean flight has no faults, and names its biggest loss" {
@@ -15,6 +15,14 @@ test "each stall is written up with its part of the span" {
   expect page.faults[0].note
     == "While circling, the wing stalled 6.99 m from the root, between stations 2 and 3. "
       + "It needed a lift of 1.27, and had 1.23. That cost 89.9 m of height, and 62.0 s in all."
+}
+
+test "a stall at a waist is written up like any other" {
+  page = write_up(pilot.fly(waist(), handbook, [plain(4, 3, 200)]))
+  expect page.is_finished
+  expect page.faults.map(line => (line.kind, line.phase)) == [(:stall, :circling)]
+  expect page.faults[0].part.worst_at_m == 1.16
+  expect page.faults[0].note.contains("That cost 35.5 m of height")
 }
 
 test "a near miss says that the wing had less than it needed" {

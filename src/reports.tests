@@ -1,6 +1,6 @@
 import ./materials { Materials }
 import ./pilot
-import ./samples { Sketch, is_near, trainer, wing_of }
+import ./samples { Sketch, is_near, taper, trainer, waist, wing_of }
 import ./weather { Gust, Leg }
 
 test "a well tapered wing's lift is spread nearly as an ellipse" {
@@ -15,6 +15,27 @@ test "any wing can be analyzed" (sketch: Sketch) {
   analysis = analyze(sketch.wing())
   expect analysis.total_mass_kg == analysis.wing_mass_kg + 230
   expect analysis.drag.speeds.all(point => point.induced_n > 0 and point.profile_n > 0)
+}
+
+test "a stall at a waist is found, wherever that falls between strips" {
+  moved: Meters = each(0, 0.11)
+  StallReport { max_lift, part, .. } = analyze(waist(moved)).stall
+  expect 1.11 <= max_lift <= 1.15
+  expect part.worst_at_m == 1.16 + moved and (part.from_station, part.to_station) == (3, 4)
+}
+
+test "a stall at a slight waist isn't blamed on the outer wing" {
+  shape =
+    wing_of([(0, 1.49, 0), (0.85, 1.35, 0), (1.35, 1.04, 0), (1.85, 1.18, 0), (7, 0.33, -1.5)])
+  StallReport { max_lift, part, .. } = analyze(shape).stall
+  expect 1.30 <= max_lift <= 1.33
+  expect part.worst_at_m == 1.35 and (part.from_station, part.to_station) == (3, 4)
+}
+
+test "a wing with no waist stalls between its stations" {
+  StallReport { max_lift, part, .. } = analyze(trainer()).stall
+  expect max_lift == 1.449 and (part.from_station, part.to_station) == (1, 2)
+  expect analyze(taper()).stall.max_lift == 1.368
 }
 
 // The air is good enough that the pilot flies at the top speed.

@@ -1,5 +1,5 @@
 // Wings and weather for the tests.
-import ./weather { Leg, Outline, Outlook }
+import ./weather { Gust, Leg, Outline, Outlook, Radius, Updraft }
 import ./wing { Degrees, Distance, Meters, Station, Twist, Width, Wing }
 
 // Each station is its distance from the root, its width and its twist.
@@ -43,6 +43,24 @@ pub fn wasp(name: Str = "Wasp") -> Wing {
 
 // Its outer half is twisted up, so that stalls in every thermal.
 pub fn hook(name: Str = "Hook") -> Wing { wing_of([(0, 1.4, 0), (4, 1.15, 0), (8, 0.5, 4)], name) }
+
+// It stalls in every thermal at its waist, which is 1.16 m from the root unless it's moved out.
+pub fn waist(moved: Meters = 0) -> Wing {
+  wing_of([
+    (0, 1.64, 0),
+    (0.66 + moved, 1.5, 0),
+    (1.16 + moved, 0.92, 0),
+    (1.66 + moved, 1.28, 0),
+    (6, 0.34, -1.5),
+  ])
+}
+
+pub fn taper() -> Wing { wing_of([(0, 1.5, 0), (6, 0.5, 0)]) }
+
+// A leg of 10 km, with no wind and no sinking air.
+pub fn plain(gust_m_s: Gust, thermal_m_s: Updraft, thermal_radius_m: Radius) -> Leg {
+  Leg { distance_km: 10, headwind_m_s: 0, sinking_air_m_s: 0, gust_m_s, thermal_m_s, thermal_radius_m }
+}
 
 // It stalls in a thermal. Its narrow root lasts a gentle glide, but breaks in a steep turn.
 pub fn paddle() -> Wing { wing_of([(0, 0.7, 2), (5.1, 0.9, 4), (10.8, 1.1, -6)]) }
