@@ -47,6 +47,7 @@
 - While a team's correction is being saved, its list of tests, its practice and its other corrections wait
   for that. After 10 s they get 503 `busy`.
 - The analysis uses the handbook's materials. The tunnel and the flight use the week's batch.
+- A stall or an overload at a station is in the part that's outboard of it. The root is a station too.
 - The pilot circles at the same lift on every wing, and wider only after a stall, even if a very stubby
   wing would climb better that way.
 - An intern is on one team at most, and seating them on another moves them. The team keeps its work.

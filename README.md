@@ -87,6 +87,12 @@ Send an `Idempotency-Key` header with a purchase or a correction, and it's safe 
 15 m. Each has a width of 0.15 to 2.5 m and a twist of up to 6° either way, to two decimal places. A
 long wing has less induced drag, but is much heavier. A narrow part is light, but weak, and stalls sooner.
 
+Stalls are looked for at each station, and in the 48 strips that the analysis lists in `lift_spread`. Those
+are up to half a meter long, so a sharp kink is inexact. If one station is up to 40% narrower than the wing
+half a meter to either side, and twisted up by 3° more, `max_lift` is within 0.05 of a finer model's, which is
+2.5 m/s of gust. In the worst wings that we could find, whose width and twist swing from limit to limit, it's
+about 0.35 too high or too low. If two places stall within that error of each other, either may be named.
+
 **The tunnel.** The free analysis uses the handbook's materials. Each week's real batch has up to 20% more
 or less strength, 15% more or less skin drag, and stalls a little sooner or later. A team has 5 credits a
 week, which don't carry over. A `drag` test costs 1, a `stall` test 2 and a `load` test 3.
@@ -179,8 +185,8 @@ entry flown.
 
 **Only tested**
 - The physics, against Glauert's figures, a horseshoe-vortex model and hand calculations, and each leg's
-  speed, bank, faults and ending, against a plain model of the rules (src/rulebook.tests). Stalls are
-  looked for at 48 places along the span, so one at a sharp waist can be missed.
+  speed, bank, faults and ending, against a plain model of the rules (src/rulebook.tests). Where and
+  when a kinked wing stalls is compared with a finer model (src/fine_wing.tests).
 - That a wing stalls or breaks just when the gust is over its report's, and that a spar is said to give
   way only where and when it would.
 - That no reply, count or refusal gives a secret away. The server is run twice, and has to send outsiders

@@ -102,9 +102,10 @@ pub fn Glider.sink(self, speed: F64, load: F64 = 1.0) -> F64 {
 // The most that the wing can take, and the part of its span that gives first.
 pub data Limit { most: F64, part: Part }
 
-// The wing's lift coefficient when its first strip stalls.
+// The wing's lift coefficient when it first stalls, in a strip or at a station.
 pub fn Glider.stall(self) -> Limit {
-  first = @line.strips.min_by(strip => @stalling_lift(strip)) else panic("a wing has strips")
+  places = @line.strips + @line.kinks
+  first = places.min_by(strip => @stalling_lift(strip)) else panic("a wing has strips")
   Limit { most: @stalling_lift(first), part: @shape.part_at(rounded<Meters>(first.at)) }
 }
 

@@ -52,11 +52,12 @@ test "at the stall, the named part is at its limit and none is past it" (
 ) {
   glider = Glider(sketch.wing(), batch)
   stall = glider.stall()
-  for strip in glider.line.strips {
+  places = glider.line.strips + glider.line.kinks
+  for strip in places {
     expect strip.lift(stall.most) <= batch.max_lift(strip.width) + 1e-9
   }
 
-  expect glider.line.strips.any(strip => {
+  expect places.any(strip => {
     is_near(strip.at, F64(stall.part.worst_at_m), 0.0051)
       and is_near(strip.lift(stall.most), batch.max_lift(strip.width), 1e-9)
   })

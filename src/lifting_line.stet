@@ -34,6 +34,11 @@ pub type LiftingLine {
   pub readonly area: F64,
   pub readonly slope: F64,  // The wing's lift per radian.
   pub readonly strips: List<Strip>,
+
+  // A strip of no length at each station but the tip, which has no lift. The wing has a kink at a
+  // station, so its lift can peak there, between the middles of two strips.
+  pub readonly kinks: List<Strip>,
+
   harmonics: List<Harmonic>,
 }
 
@@ -61,23 +66,35 @@ pub fn LiftingLine.new(shape: Wing) -> LiftingLine {
   })
 
   strips = List.filled_by(strip_count, strip => cut_strip(shape, harmonics, strip))
-  LiftingLine { span, area, slope, strips, harmonics }
+  but_tip = shape.stations[..shape.stations.size - 1]
+  kinks = but_tip.map(station => cut_kink(shape, harmonics, F64(station.at_m)))
+  LiftingLine { span, area, slope, strips, kinks, harmonics }
 }
 
 fn cut_strip(shape: Wing, harmonics: [Harmonic], strip: Int) -> Strip {
   half_span = shape.half_span()
-  at = half_span * middle_angle(strip).sin()
-  width = shape.width_at(at)
+  Strip {
+    ..section_at(shape, harmonics, half_span * middle_angle(strip).sin(), waves[strip]),
+    inner: half_span * (F64(strip) * strip_angle).sin(),
+    outer: half_span * (F64(strip + 1) * strip_angle).sin(),
+  }
+}
+
+fn cut_kink(shape: Wing, harmonics: [Harmonic], at: F64) -> Strip {
+  section_at(shape, harmonics, at, waves_at((at / shape.half_span()).asin()))
+}
+
+// A strip of no length, given each harmonic's value at that place.
+fn section_at(shape: Wing, harmonics: [Harmonic], at: F64, values: [F64]) -> Strip {
+  (half_span, width) = (shape.half_span(), shape.width_at(at))
   var lift_share = 0.0, twist_lift = 0.0
   for n, harmonic in harmonics {
-    weight = waves[strip][n] * 8.0 * half_span / width
+    weight = values[n] * 8.0 * half_span / width
     lift_share += weight * harmonic.share
     twist_lift += weight * harmonic.twist
   }
 
-  inner = half_span * (F64(strip) * strip_angle).sin()
-  outer = half_span * (F64(strip + 1) * strip_angle).sin()
-  Strip { inner, at, outer, width, lift_share, twist_lift }
+  Strip { inner: at, at, outer: at, width, lift_share, twist_lift }
 }
 
 // A place on the span is half the span times the sine of an angle, which is 0 at the root.
@@ -86,10 +103,9 @@ const strip_angle = pi / 2.0 / F64(strip_count)
 fn middle_angle(strip: Int) -> F64 { (F64(strip) + 0.5) * strip_angle }
 fn order(n: Int) -> F64 { F64(2 * n + 1) }
 
-// Each harmonic's value at the middle of each strip.
-const waves: List<List<F64>> = List.filled_by(strip_count, strip => {
-  List.filled_by(strip_count, n => (order(n) * middle_angle(strip)).cos())
-})
+// Each harmonic's value at an angle, and at the middle of each strip.
+fn waves_at(angle: F64) -> List<F64> { List.filled_by(strip_count, n => (order(n) * angle).cos()) }
+const waves: List<List<F64>> = List.filled_by(strip_count, strip => waves_at(middle_angle(strip)))
 
 pub fn LiftingLine.aspect_ratio(self) -> F64 { @span * @span / @area }
 

@@ -37,19 +37,19 @@ test "an overload is written up with its part of the span" {
   expect page.summary == "Overloaded 3.00 m from the root, and landed on leg 1."
   expect page.faults[0].note
     == "While gliding, the wing was overloaded 3.00 m from the root, between stations 3 and 4. "
-      + "It met 2.46 g, and could take 0.69. The pilot had to land."
+      + "It met 2.44 g, and could take 0.69. The pilot had to land."
 }
 
 test "a leg on which the wing stalls and is overloaded names both" {
   page = write_up(pilot.fly(paddle(), handbook, [tight]))
-  expect page.summary == "Stalled 0.18 m and overloaded 0.00 m from the root, and landed on leg 1."
+  expect page.summary == "Stalled 0.00 m and overloaded 0.00 m from the root, and landed on leg 1."
   expect page.faults.map(line => line.leg) == [1, 1]
   expect page.faults[0].note
-    == "While circling, the wing stalled 0.18 m from the root, between stations 1 and 2. "
-      + "It needed a lift of 1.23, and had 1.13. It was overloaded too."
+    == "While circling, the wing stalled 0.00 m from the root, between stations 1 and 2. "
+      + "It needed a lift of 1.23, and had 1.12. It was overloaded too."
   expect page.faults[1].note
     == "While circling, the wing was overloaded 0.00 m from the root, between stations 1 and 2. "
-      + "It met 1.62 g, and could take 1.58. The pilot had to land."
+      + "It met 1.62 g, and could take 1.59. The pilot had to land."
 }
 
 test "a glide that's both too slow and too rough for the wing names both faults" {

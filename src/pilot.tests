@@ -149,7 +149,8 @@ fn check_leg(shape: Wing, batch: Materials, leg: Leg, flown: FlownLeg) {
 
   // No stall or overload goes unreported, and no stall is made up.
   asked = 1.15 + 0.02 * F64(leg.gust_m_s)
-  stalls = glider.line.strips.any(strip => strip.lift(asked) > batch.max_lift(strip.width))
+  places = glider.line.strips + glider.line.kinks
+  stalls = places.any(strip => strip.lift(asked) > batch.max_lift(strip.width))
   expect stalls == (flown.stall is not none)
   expect stalls or flown.causes.stalls == 0
   expect flown.glide.gust_load_g <= flown.glide.breaking_load_g

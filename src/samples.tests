@@ -59,7 +59,14 @@ pub fn taper() -> Wing { wing_of([(0, 1.5, 0), (6, 0.5, 0)]) }
 
 // A leg of 10 km, with no wind and no sinking air.
 pub fn plain(gust_m_s: Gust, thermal_m_s: Updraft, thermal_radius_m: Radius) -> Leg {
-  Leg { distance_km: 10, headwind_m_s: 0, sinking_air_m_s: 0, gust_m_s, thermal_m_s, thermal_radius_m }
+  Leg {
+    distance_km: 10,
+    headwind_m_s: 0,
+    sinking_air_m_s: 0,
+    gust_m_s,
+    thermal_m_s,
+    thermal_radius_m,
+  }
 }
 
 // It stalls in a thermal. Its narrow root lasts a gentle glide, but breaks in a steep turn.
@@ -80,7 +87,7 @@ pub const downwind = Leg {
 // A gentle glide, and then a narrow thermal that takes a steep bank.
 pub const tight = Leg {
   distance_km: 8,
-  headwind_m_s: -6,
+  headwind_m_s: -4,
   sinking_air_m_s: 0,
   gust_m_s: 4,
   thermal_m_s: 4.5,
