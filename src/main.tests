@@ -1213,6 +1213,51 @@ test "whatever fails, a correction happens whole or not at all, and a retry isn'
   })
 }
 
+test "a purchase that's sent again on a later day gets its first receipt" {
+  with_server(() => {
+    kites = new_hangar("kites")
+    keyed = kites.intern.with_header("idempotency-key", "k1")
+    first = buy(keyed, kites.trainer, "stall")
+    for when in ["03-02T10:00", "03-04T10:00", "03-06T10:00", "03-09T09:01"] {
+      wait_until("2027-{when}:00")
+      if when == "03-04T10:00" { start([]) }
+      again = buy(keyed, kites.trainer, "stall")
+      expect again.status() == 201 and again.body == first.body
+      expect kites.kinds() == ["stall"] and credits(kites.intern) == 3
+    }
+  })
+}
+
+test "an intern who has moved and repeats a purchase days later sees nothing, and pays nothing" {
+  with_server(() => {
+    (ann, bo) = (new_team("ann"), new_team("bo"))
+    (amy, id) = (add_teammate(ann, "amy"), save_wing(ann, trainer("Secret")))
+    keyed = amy.with_header("idempotency-key", "k1")
+    expect buy(keyed, id, "stall").contains("Secret")
+    _ = log_in("olga").put("/teams/{bo.get("/team").text_at("id")}/members/amy", "")
+    for when in ["03-03T09:00", "03-09T09:01"] {
+      wait_until("2027-{when}:00")
+      again = buy(keyed, id, "stall")
+      expect is_refusal(again, 409, "already_done") and not again.contains("Secret")
+      expect credits(ann) == 3 and credits(bo) == 5
+    }
+  })
+}
+
+test "a late repeat of a correction doesn't undo a newer one" {
+  with_server(() => {
+    kites = new_hangar("kites")
+    wait_until("2027-03-02T01:00:00")
+    (keyed, id) = (kites.intern.with_header("idempotency-key", "k1"), kites.order("drag"))
+    first = correct(keyed, id, kites.trainer, "load")
+    expect correct(kites.intern, id, kites.trainer, "stall").status() == 200
+    wait_until("2027-03-03T02:00:00")
+    again = correct(keyed, id, kites.trainer, "load")
+    expect kites.kinds() == ["stall"] and credits(kites.intern) == 3
+    expect again.status() == 200 and again.body == first.body
+  })
+}
+
 test "a full league flies on one Friday" {
   set_time_limit(5m)
   with_server(() => {
