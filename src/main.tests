@@ -19,6 +19,7 @@ import ./reports
 import ./samples { hook, trainer, wasp, wing_of }
 import ./tally
 import ./trials { Briefing }
+import ./tunnel { Kind }
 import ./weather { Leg, Outline }
 import ./wing { Wing }
 
@@ -1255,6 +1256,54 @@ test "a late repeat of a correction doesn't undo a newer one" {
     again = correct(keyed, id, kites.trainer, "load")
     expect kites.kinds() == ["stall"] and credits(kites.intern) == 3
     expect again.status() == 200 and again.body == first.body
+  })
+}
+
+type Hours = Int where 0 <= it <= 40
+
+// After a wait, and perhaps a crash, it buys a test or corrects the team's first.
+data KeyedOrder { wait: Hours, crashes: Bool, is_correction: Bool, kind: Kind }
+
+fn Hangar.check_repeats(self, accepted: [(scenarios.Call, Reply)]) {
+  before = @tests()
+  for (request, first) in accepted {
+    again = request.send()
+    expect again.status() == first.status() and again.body == first.body
+  }
+
+  expect @tests().body == before.body
+}
+
+test "for eight days, any repeat gets its first reply and changes nothing" (
+  orders: [KeyedOrder; 4],
+) {
+  set_time_limit(2m)
+  with_server(() => {
+    kites = new_hangar("kites")
+    id = kites.order("drag")
+    var accepted = List<(scenarios.Call, Reply)>()
+    for i, order in orders {
+      wait(1h * order.wait, jumps: 2)
+      if order.crashes {
+        kill()
+        start([])
+      }
+
+      keyed = kites.intern.with_header("idempotency-key", "{i}")
+      body = json.object().put("wing_id", kites.trainer).put("kind", order.kind.name).finish()
+      request = if order.is_correction {
+        keyed.new_request("PUT", "{this_week}/tests/{id}", body)
+      } else {
+        keyed.new_request("POST", "{this_week}/tests", body)
+      }
+
+      reply = request.send()
+      if reply.status() is 200 | 201 { accepted.push((request, reply)) }
+      kites.check_repeats(accepted)
+    }
+
+    wait(8 * day - 1h * orders.sum(order => order.wait), jumps: 4)
+    kites.check_repeats(accepted)
   })
 }
 
