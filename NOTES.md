@@ -11,8 +11,9 @@
    announced.
 2. **No peeking.** Nobody learns the exact weather until entries have closed, or a test's result
    before the next morning.
-3. **Exact charges.** A test costs its price, once. A test that's refused costs nothing, and no team
-   spends more than its credits. A corrected test costs its new kind's price, and gives just that result.
+3. **Exact charges.** We pay a test's price once, and get one result for it. For eight days, a repeat with
+   the same key changes nothing. A test that's refused costs nothing, and no team spends more than its
+   credits. A corrected test costs its new kind's price, and gives just that result.
 4. **Private work.** Only my team sees our test results, wings and flight logs.
 5. **Named faults.** If my wing stalls or is overloaded, the log names the responsible part of its span.
 6. **One flight.** The wing that we had entered at the deadline flies once, and its result never changes.

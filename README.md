@@ -79,7 +79,10 @@ Would a broader wing have done better? She saves one, and replays Friday with it
 | `GET`, `POST /teams`; `PUT`, `DELETE /teams/:id/members/:name` | The organizer | Teams and who's on them |
 | `GET /healthz` | Anyone | Whether the server is up |
 
-Send an `Idempotency-Key` header with a purchase or a correction, and it's safe to send it again.
+Send an `Idempotency-Key` header with a purchase or a correction, and it's safe to send it again for
+eight days. The repeat gets the first reply and changes nothing, or gets 409 `already_done` if the intern has
+since left that team. A request that was refused saved nothing, so its repeat is tried afresh. A key is
+forgotten once the server's clock says that it's nine days old, even if that clock is wrong.
 
 ## The game
 
@@ -199,5 +202,5 @@ entry flown.
 - That trials are spread as real weeks are and stay the same, practice's tallies against the trials' logs,
   a replay's standing, and that four wings practice within a second.
 - That whoever can sign up can be seated.
-- The deadline's day and time, places and league totals, and that crashes, retries and races charge a
-  test or a correction once and fly each entry once.
+- The deadline's day and time, places and league totals, and that crashes, races and eight days of
+  repeats charge a test or a correction once and fly each entry once.

@@ -21,7 +21,7 @@ import ./friday
 import ./practice
 import ./replays
 import ./standings
-import ./state { database, organizer_role }
+import ./state { database, organizer_role, store_options }
 import ./teams
 import ./tunnel
 import ./week { Week }
@@ -88,7 +88,7 @@ fn main() {
   http_config.validate(host)
 
   // There's one table of slots, so that a team's turns hold across the cores.
-  with saved_state.Store = database.open(), slots.Slots = slots.SlotTable.new() {
+  with saved_state.Store = database.open(store_options), slots.Slots = slots.SlotTable.new() {
     serve(host, port, add_routes)
   }
 }

@@ -351,7 +351,8 @@ fn add_short_paths(edit router: http.Router<Text>) {
 }
 
 fn main_with_short_paths() -> u8 {
-  with Random = loaded_dice(), saved_state.Store = (database.open() catch _ { return 1 }) {
+  with Random = loaded_dice(),
+      saved_state.Store = (database.open(store_options) catch _ { return 1 }) {
     serve("127.0.0.1", 8090, add_short_paths) catch _ { return 1 }
   }
 

@@ -57,6 +57,9 @@ pub State is store.Tables
 
 pub const database = saved_state.Database<State>.new()
 
+// README.md promises that a repeat is safe for eight days, so a key has a day to spare.
+pub const store_options = saved_state.Options { idempotency_key_ttl: 9 * 24h }
+
 pub fn State.team_name(self, id: Str) -> Text {
   (@teams.get(id) else panic("a team is never removed")).name
 }
