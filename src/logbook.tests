@@ -1,6 +1,6 @@
-import ./materials { handbook }
+import ./materials { Materials, handbook }
 import ./pilot
-import ./samples { fair, hook, paddle, plain, tight, trainer, waist, wasp, wing_of }
+import ./samples { fair, hook, paddle, plain, taper, tight, trainer, waist, wasp, wing_of }
 import ./weather { Leg }
 
 test "a clean flight has no faults, and names its biggest loss" {
@@ -56,4 +56,37 @@ test "a glide that's both too slow and too rough for the wing names both faults"
   page = write_up(pilot.fly(wing_of([(0, 0.15, 0), (3, 0.15, 0)]), handbook, [fair]))
   expect page.faults.map(line => (line.leg, line.kind, line.phase))
     == [(1, :stall, :gliding), (1, :overload, :gliding)]
+}
+
+fn taper_through(leg: Leg) -> Page {
+  batch = Materials {
+    max_lift_percent: 95,
+    skin_drag_percent: 91,
+    spar_strength_percent: 100,
+    narrow_loss_percent: 24,
+  }
+
+  write_up(pilot.fly(taper(), batch, [leg]))
+}
+
+test "a stall isn't blamed for a thermal that the wing couldn't have climbed in anyway" {
+  page = taper_through(plain(6.1, 1.8, 114))
+  expect page.summary
+    == "Stalled 4.82 m from the root on leg 1, but couldn't have climbed in its thermal anyway."
+  expect page.faults.map(line => (line.kind, line.phase)) == [(:stall, :circling)]
+  expect page.faults[0].asked == 1.27 and page.faults[0].limit == 1.26
+  expect page.faults[0].note
+    == "While circling, the wing stalled 4.82 m from the root, between stations 1 and 2. "
+      + "It needed a lift of 1.27, and had 1.26. It couldn't have climbed here even without the stall."
+}
+
+test "with no stall, that thermal is just too weak" {
+  page = taper_through(plain(4, 1.8, 114))
+  expect page.summary == "Couldn't climb in the thermal of leg 1." and page.faults.is_empty()
+}
+
+test "a stall is blamed if the usual circle would have climbed" {
+  page = taper_through(plain(12, 2, 115))
+  expect page.summary == "Stalled 4.82 m from the root, and came down on leg 1."
+  expect page.faults[0].note.ends_with("It couldn't stay up.")
 }
