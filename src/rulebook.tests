@@ -6,12 +6,15 @@ import ./logbook { FaultKind }
 import ./materials { Materials, handbook }
 import ./pilot
 import ./samples {
-  Sketch, broad, downwind, fair, hook, notched, paddle, stubby, tight, trainer, wasp, wing_of,
+  Sketch, broad, downwind, fair, hook, notched, paddle, plain, stubby, taper, tight, trainer, waist,
+  wasp, wing_of,
 }
-import ./weather { Leg }
+import ./weather { Gust, Leg, Radius, Updraft }
 import ./wing { Part, Wing }
 
+// Only with `brought_down` are the faults to blame.
 type Outcome = flown(speed: F64, bank_deg: Int) | out_of_height | no_climb | brought_down
+
 data Judged { outcome: Outcome, faults: List<(FaultKind, Phase, Part)> }
 data Turn { bank_deg: Int, load: F64, speed: F64, rate: F64 }
 
@@ -64,7 +67,7 @@ fn judge(shape: Wing, batch: Materials, leg: Leg) -> Judged {
 
   if 1.15 + 0.02 * gust > stall.most { faults.push((:stall, :circling, stall.part)) }
   circle = turn else return Judged {
-    outcome: if faults.is_empty() { :no_climb } else { :brought_down },
+    outcome: if best_turn(glider, leg, 1.15) is none { :no_climb } else { :brought_down },
     faults,
   }
 
@@ -76,17 +79,25 @@ fn judge(shape: Wing, batch: Materials, leg: Leg) -> Judged {
   Judged { outcome: :flown(speed, circle.bank_deg), faults }
 }
 
+// Why a designer who reads the log would think that the flight ended.
+fn reason_given(page: logbook.Page) -> Outcome {
+  summary = page.summary
+  is_excused = summary.ends_with("but couldn't have climbed in its thermal anyway.")
+  expect is_excused == page.faults.any(line => line.note.ends_with("even without the stall."))
+
+  if summary.starts_with("Ran out of height") { return :out_of_height }
+  if summary.starts_with("Couldn't climb") or is_excused { return :no_climb }
+  expect summary.starts_with("Stalled") or summary.starts_with("Overloaded")
+  :brought_down
+}
+
 // Each leg has to go as the model says, up to and including the one that ends the flight.
 fn check_flight(shape: Wing, batch: Materials, course: [Leg]) {
   flight = pilot.fly(shape, batch, course)
   var outcomes: List<Outcome> =
     flight.legs.map(leg => Outcome.flown(F64(leg.glide.speed_m_s), leg.climb.bank_deg))
-  match flight.ending {
-    :finished => {}
-    :out_of_height => outcomes.push(:out_of_height)
-    :no_climb => outcomes.push(:no_climb)
-    :stalled(_) | :overloaded(_) | :stalled_and_overloaded(_, _) => outcomes.push(:brought_down)
-  }
+  page = logbook.write_up(flight)
+  if not page.is_finished { outcomes.push(reason_given(page)) }
 
   var expected_outcomes = List<Outcome>(), expected_faults = List<(Int, FaultKind, Phase, Part)>()
   for i, leg in course {
@@ -97,8 +108,7 @@ fn check_flight(shape: Wing, batch: Materials, course: [Leg]) {
   }
 
   expect outcomes == expected_outcomes
-  expect logbook.write_up(flight).faults.map(line => (line.leg, line.kind, line.phase, line.part))
-    == expected_faults
+  expect page.faults.map(line => (line.leg, line.kind, line.phase, line.part)) == expected_faults
 }
 
 test "any wing's flight goes as the rules say" (
@@ -113,6 +123,19 @@ test "any wing's flight goes as the rules say" (
 test "so does that of a wing that can get near its limits" (batch: Materials, course: [Leg; 3]) {
   check_flight(each(trainer(), hook(), paddle(), notched(), slender(), stubby()), batch, course)
 }
+
+// Few generated thermals are so poor that a stall can decide whether the wing stays up.
+test "so does that of a wing that may stall in a weak, narrow thermal" (
+  batch: Materials,
+  gust: Gust,
+  thermal: WeakUpdraft,
+  radius: NarrowRadius,
+) {
+  check_flight(each(taper(), waist(), stubby()), batch, [plain(gust, thermal, radius)])
+}
+
+type WeakUpdraft = Updraft where it <= 2.6
+type NarrowRadius = Radius where it <= 150
 
 fn slender() -> Wing { wing_of([(0, 0.8, 1), (6.4, 1.1, 1), (12.8, 0.7, -3)]) }
 
@@ -138,7 +161,8 @@ test "each way that a leg can go" {
 
   feeble = Leg { ..tight, thermal_m_s: 1.8 }
   expect story(wing_of([(0, 2.5, 0), (15, 1.2, -3)]), feeble) == "no_climb"
-  expect story(stubby(), feeble) == "stall circling, brought_down"
+  expect story(stubby(), feeble) == "stall circling, no_climb"
+  expect story(waist(), plain(12, 2, 115)) == "stall circling, brought_down"
   expect story(slender(), Leg { ..tight, headwind_m_s: 6, thermal_m_s: 5.4 })
     == "overload circling, brought_down"
   expect story(paddle(), tight) == "stall circling, overload circling, brought_down"
