@@ -16,6 +16,7 @@
    credits. A corrected test costs its new kind's price, and gives just that result.
 4. **Private work.** Only my team sees our test results, wings and flight logs.
 5. **Named faults.** If my wing stalls or is overloaded, the log names the responsible part of its span.
+   If it stalls in a thermal and can't climb, the log says so if it couldn't have climbed anyway.
 6. **One flight.** The wing that we had entered at the deadline flies once, and its result never changes.
 7. **An honest log.** The causes in my log add up to my time.
 8. **Practice gives nothing away.** It tells us nothing of the real weather, and of the real batch only
@@ -62,6 +63,7 @@
 - Gliders that come down are placed after the finishers, by legs flown and then by time. Ties share a place.
 - A leg that ends the flight has no times in the log. If the wing both stalled and was overloaded on it,
   the log names both.
+- A stall in a glide, or one that's followed by an overload, says nothing of whether the wing could have climbed.
 - The spar has to bear every load from level flight up to the gust's or the turn's. Gusts are upward
   only. A breaking load of 0 means that the wing gives way even in level flight at that speed.
 - A report's stalling and breaking gusts are rounded down, and so is the limit in a log's fault.

@@ -115,6 +115,8 @@ every glider, at the fastest speed (22 to 50 m/s) and bank for it, with no regar
 
 **The log** splits each leg's time into cruising, wind, three kinds of drag, sinking air, circling and
 stalls, and says how much was lost to the winner on each leg. Its `faults` name the part of the span.
+If a wing stalls in a thermal and can't climb there, and the pilot's usual circle wouldn't have climbed
+either, the log names the stall, and says that it couldn't have climbed anyway.
 
 **Points.** A finisher gets 500, plus 500 times the winner's time over their own. Others get 50 a leg.
 
@@ -168,9 +170,11 @@ right team, week, wing, test and time, saves what they change, and sends their a
 - **Friday.** Friday's job leaves no entry out. That it runs is only tested.
 - **Faults.** At the speed and bank that the pilot chose, a leg records each stall and overload and makes
   none up, even if it ends the flight. A glider that reaches the thermal, has a circle that climbs and
-  isn't overloaded carries on. Each recorded fault is in the log with its leg and its part, which is the
-  two stations on either side of a place on the wing. That this is the worst place, and that the log
-  lists no other faults, are only tested. So are the pilot's choices, the loads and the wing's limits.
+  isn't overloaded carries on. If it stalls there and can't climb, the flight's ending blames the stall just
+  if the usual circle would have climbed. Each recorded fault is in the log with its leg and its part, which
+  is the two stations on either side of a place on the wing. That this is the worst place, that the log
+  lists no other faults, and the log's words are only tested. So are the pilot's choices, whether a circle
+  climbs, the loads and the wing's limits.
 - **Times.** The log's causes add up to its times, and its legs to the whole. A replay's gains add up to
   the difference in time over the legs that both flights completed. A time is just the sum of its causes,
   so that it's the right time, and each cause's share, are only tested.

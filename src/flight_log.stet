@@ -15,9 +15,13 @@ pub type Ending =
   | stalled(Fault)
   | overloaded(Fault)
   | stalled_and_overloaded(stall: Fault, overload: Fault)
+  | stalled_and_no_climb(Fault)  // It couldn't have climbed in that thermal even without the stall.
 
 pub spec fn Ending.stalled_part(self) -> Part? {
-  if self is :stalled(fault) | :stalled_and_overloaded(fault, _) { fault.part } else { none }
+  match self {
+    :stalled(fault) | :stalled_and_overloaded(fault, _) | :stalled_and_no_climb(fault) => fault.part
+    :finished | :out_of_height | :no_climb | :overloaded(_) => none
+  }
 }
 
 pub spec fn Ending.overloaded_part(self) -> Part? {

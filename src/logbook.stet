@@ -86,6 +86,10 @@ pub fn list_faults(flight: Flight) -> List<FaultLine> {
   last = flight.legs.size + 1
   match flight.ending {
     :stalled(fault) => lines.push(fault_line(last, :stall, fault, "It couldn't stay up."))
+    :stalled_and_no_climb(fault) => {
+      excuse = "It couldn't have climbed here even without the stall."
+      lines.push(fault_line(last, :stall, fault, excuse))
+    }
     :overloaded(fault) => lines.push(fault_line(last, :overload, fault, "The pilot had to land."))
     :stalled_and_overloaded(stall, overload) => {
       lines.push(fault_line(last, :stall, stall, "It was overloaded too."))
@@ -129,6 +133,9 @@ fn summarize(flight: Flight) -> Text {
     :no_climb => "Couldn't climb in the thermal of leg {last}."
     :stalled(fault) =>
       "Stalled {fault.part.worst_at_m} m from the root, and came down on leg {last}."
+    :stalled_and_no_climb(fault) =>
+      "Stalled {fault.part.worst_at_m} m from the root on leg {last}, "
+        + "but couldn't have climbed in its thermal anyway."
     :overloaded(fault) =>
       "Overloaded {fault.part.worst_at_m} m from the root, and landed on leg {last}."
     :stalled_and_overloaded(stall, overload) => "Stalled {stall.part.worst_at_m} m and overloaded {overload.part.worst_at_m} m from the root, "

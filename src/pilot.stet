@@ -57,12 +57,25 @@ fn fly_leg(glider: Glider, leg: Leg) -> FlownLeg {
     ending is not :finished and (ending is :out_of_height) == due.falls_short
   }
 
+  // If it stalls in a thermal and can't climb there, the stall is blamed just if the usual circle
+  // would have climbed.
+  spec usual = best_circle(glider, leg, 1.15)
+  claim if fails ending and ending is :stalled(fault) {
+    fault.phase is :gliding or usual is not none
+  }
+
+  claim if fails ending and ending is :stalled_and_no_climb(fault) {
+    fault.phase is :circling and turn is none and usual is none
+  }
+
   thermal = plan_climb(glider, leg)
   path = plan_glide(glider, leg, thermal.flown)
   glide = check_glide(glider, leg, path)
 
   circle = thermal.flown else {
-    fail if thermal.stall is some(stall) { Ending.stalled(stall.fault) } else { Ending.no_climb }
+    stall = thermal.stall else fail Ending.no_climb
+    if thermal.intended is none { fail Ending.stalled_and_no_climb(stall.fault) }
+    fail Ending.stalled(stall.fault)
   }
 
   if exceeded(glider.strength(circle.speed), circle.load, :circling) is some(fault) {

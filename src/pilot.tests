@@ -160,7 +160,7 @@ fn check_flight(shape: Wing, batch: Materials, course: [Leg]) {
   flight = fly(shape, batch, course)
   for i, flown in flight.legs { check_leg(shape, batch, course[i], flown) }
   faults: List<Fault> = match flight.ending {
-    :stalled(fault) | :overloaded(fault) => [fault]
+    :stalled(fault) | :stalled_and_no_climb(fault) | :overloaded(fault) => [fault]
     :stalled_and_overloaded(stall, overload) => [stall, overload]
     :finished | :out_of_height | :no_climb => []
   }
