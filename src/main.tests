@@ -585,6 +585,49 @@ test "a flight that's missed while the server is down is made when it starts" {
   })
 }
 
+// Sets the clock wrong by this much for two minutes.
+fn slip_clock(by: Duration) {
+  scenarios.move_clock(by)
+  wait(2m)
+  scenarios.move_clock(-by)
+}
+
+fn is_flown(intern: TestClient, week_path: Str) -> Bool {
+  intern.get(week_path).json_at("is_flown") == "true"
+}
+
+test "after the clock has run ahead, the weeks that it skipped open and fly in turn" {
+  with_server(() => {
+    _ = team_flying("kites", trainer())
+    slip_clock(30 * day)
+    ann = log_in("kites")  // Her session ended too.
+    (log, april) = (ann.get("{this_week}/log"), ann.get("/weeks/2027-04-02"))
+    expect has_true_log(ann, trainer())
+    id = save_wing(ann, trainer())
+    expect enter(ann, id).status() == 409 and enter(ann, id, "/weeks/2027-04-02").status() == 200
+
+    wait_until("2027-03-05T16:01:00")
+    expect ann.get(next_week).status() == 200
+    bought = buy(ann, id, "load", next_week).text_at("test.id")
+    expect correct(ann, bought, id, "drag", next_week).int_at("credits_left") == 4
+
+    for friday in ["2027-03-12", "2027-03-19", "2027-03-26"] {
+      expect enter(ann, id, "/weeks/{friday}").status() == 200
+      wait_until("{friday}T16:01:00")
+      expect ann.get("/weeks/{friday}/log").status() == 200
+    }
+
+    wait_until("2027-04-02T15:59:50")
+    again = log_in("kites")
+    expect again.get("/weeks/2027-04-02").body == april.body
+    wait(20s)
+    expect again.get("/weeks/2027-04-02").json_at("outline") == april.json_at("outline")
+    expect again.get("/weeks/2027-04-02/log").status() == 200
+    expect again.get("/league").int_at("teams.0.flights") == 5
+    expect again.get("{this_week}/log").body == log.body
+  })
+}
+
 test "whatever fails around the deadline, the wing that flies is the last one accepted" {
   with_server(() => {
     (ann, bo) = (team_flying("ann", trainer()), team_flying("bo", trainer()))
