@@ -9,6 +9,7 @@ import server/request_search
 import server/scenarios { Reply, TestClient, anonymous, as_user, day, kill, start, wait }
 import server/two_worlds
 import server/verbs { Verbs }
+import ./calendar
 import ./dice { Bias, LoadedDice }
 import ./flight_log { Causes, Seconds }
 import ./glider { Glider }
@@ -28,10 +29,10 @@ with scenarios
 const this_week: Str = "/weeks/2027-03-05"
 const next_week: Str = "/weeks/2027-03-12"
 
+fn clock_time() -> Moment { Moment.from_ms(scenarios.checkpoint().at) }
+
 fn wait_until(utc: Str) {
-  wait(
-    (time.parse("{utc}Z") else panic("that's a time")) - Moment.from_ms(scenarios.checkpoint().at)
-  )
+  wait((time.parse("{utc}Z") else panic("that's a time")) - clock_time())
 }
 
 const organizer_settings: List<Str> = ["ORGANIZER_NAME=olga", "ORGANIZER_PASSWORD=olga password"]
@@ -585,21 +586,10 @@ test "a flight that's missed while the server is down is made when it starts" {
   })
 }
 
-// Sets the clock wrong by this much for two minutes.
-fn slip_clock(by: Duration) {
-  scenarios.move_clock(by)
-  wait(2m)
-  scenarios.move_clock(-by)
-}
-
-fn is_flown(intern: TestClient, week_path: Str) -> Bool {
-  intern.get(week_path).json_at("is_flown") == "true"
-}
-
 test "after the clock has run ahead, the weeks that it skipped open and fly in turn" {
   with_server(() => {
     _ = team_flying("kites", trainer())
-    slip_clock(30 * day)
+    Slip { after: 0, by: 30 * 24, trouble: :nothing }.happen()
     ann = log_in("kites")  // Her session ended too.
     (log, april) = (ann.get("{this_week}/log"), ann.get("/weeks/2027-04-02"))
     expect has_true_log(ann, trainer())
@@ -625,6 +615,46 @@ test "after the clock has run ahead, the weeks that it skipped open and fly in t
     expect again.get("/weeks/2027-04-02/log").status() == 200
     expect again.get("/league").int_at("teams.0.flights") == 5
     expect again.get("{this_week}/log").body == log.body
+  })
+}
+
+type HoursOfWeek = Int where 0 <= it <= 168
+type HoursWrong = Int where -1000 <= it <= 1000
+type Trouble = nothing | restart | full_disk
+
+// After a wait, the clock is wrong for two minutes, during which there may be other trouble.
+data Slip { after: HoursOfWeek, by: HoursWrong, trouble: Trouble }
+
+fn Slip.happen(self) {
+  wait(1h * @after, jumps: 2)
+  if @trouble is :full_disk { scenarios.set_disk_fault(:full) }
+  scenarios.move_clock(1h * @by)
+  if @trouble is :restart { start([]) }
+  wait(2m)
+  scenarios.move_clock(1h * -@by)
+  scenarios.set_disk_fault(:ok)
+}
+
+test "once a wrong clock is put right, every later week opens and flies" (slips: [Slip; 2]) {
+  set_time_limit(2m)
+  with_server(() => {
+    id = save_wing(new_team("ann"), wasp())
+    for slip in slips { slip.happen() }
+    wait(1m)
+
+    // It goes on past any week that could have opened early.
+    for _ in 0..7 {
+      friday = calendar.next_friday(clock_time())
+      (ann, path) = (log_in("ann"), "/weeks/{friday}")
+      announced = ann.get(path)
+      expect announced.status() == 200
+      closed_early = announced.json_at("is_flown") == "true"
+      expect enter(ann, id, path).status() == if closed_early { 409 } else { 200 }
+
+      wait(calendar.deadline(friday) + 1m - clock_time(), jumps: 2)
+      expect ann.get(path).json_at("outline") == announced.json_at("outline")
+      expect ann.get("{path}/log").status() == if closed_early { 404 } else { 200 }
+    }
   })
 }
 
