@@ -27,6 +27,7 @@
 11. **Whole corrections.** A correction happens whole or not at all. One that's refused changes nothing.
 12. **As if ordered that way.** A corrected test leaves us with the result and the credits that we'd have
     had by ordering it that way in the first place.
+13. **The league goes on.** A wrong clock that's been put right doesn't stop later weeks from opening and flying.
 
 ## Other rules
 - Only an organizer makes teams and seats the interns, since a spare team would mean spare tunnel tests.
@@ -57,6 +58,8 @@
 - A saved wing can't be edited, only deleted. A team keeps at most 1,000.
 - If the server is down at a deadline, the entries fly when it starts. A week that passes entirely
   while it's down is skipped.
+- The server can't tell that its clock is wrong. If that's set back into a week that never opened, the week
+  opens, and it flies and counts like any other when the clock is put right.
 - A test or an entry keeps its own copy of the wing, so deleting the wing doesn't affect it.
 - A team has one entry a week, and it doesn't carry over to the next.
 - Every member can see each team's time for each leg once a week is flown. Wings stay private for good.

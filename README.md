@@ -16,6 +16,11 @@ To replace the last organizer, if she has deleted her account or lost its passwo
 with a new `ORGANIZER_NAME` and `ORGANIZER_PASSWORD`. The name has to be one that no member has and no
 organizer has had. The teams and their work stay as they were.
 
+If the server's clock has been wrong, just put it right. With no restart, the coming Friday's week is there
+within a minute, and so is the next after each Friday's 16:00. A week that closed early stays closed, with its
+results. One that opened early stays open until its own deadline, so several can be open at once, and the
+first in `GET /weeks` may not be the next to fly. People may have to log in again.
+
 ## A week
 
 An intern signs up, and the organizer puts them on a team:
@@ -206,5 +211,6 @@ entry flown.
 - That trials are spread as real weeks are and stay the same, practice's tallies against the trials' logs,
   a replay's standing, and that four wings practice within a second.
 - That whoever can sign up can be seated.
+- That every later week opens and flies once a wrong clock has been put right.
 - The deadline's day and time, places and league totals, and that crashes, races and eight days of
   repeats charge a test or a correction once and fly each entry once.

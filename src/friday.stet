@@ -1,9 +1,11 @@
 // What happens at each week's deadline.
+import tasks
 import time { Date }
+import server/rules
 import server/saved_state { Tx }
 import ./access
 import ./calendar
-import ./state { State }
+import ./state { database, State }
 import ./week { Week }
 
 // Opens the week that it is now, unless that's been done. Weeks that passed while the server was
@@ -12,6 +14,18 @@ pub fn open_week(edit state: State, now: Moment) {
   friday = calendar.next_friday(now)
   if not state.weeks.has(friday) {
     state.weeks.insert(friday, Week.draw(calendar.deadline(friday)))
+  }
+}
+
+// Closing a week opens the next, but not the right one if the clock is wrong. So this keeps looking
+// for a week that's missing. It saves no time for its next turn, which a wrong clock could put off.
+pub fn open_missing_weeks() {
+  loop {
+    if not database.state().weeks.has(calendar.next_friday(Clock.now())) {
+      database.change(rules.no_caller(), (state, tx) => open_week(edit state, tx.now))
+    }
+
+    if tasks.sleep(10s) is not :woke { return }
   }
 }
 

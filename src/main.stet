@@ -69,6 +69,7 @@ fn add_league_routes(edit router: http.Router<Text>) {
     jobs.when_due(database, state => state.weeks.times(it => it.closes), friday.close_week)
   })
 
+  router.background(() => friday.open_missing_weeks())
   router.health("/healthz", () => true)
 }
 
