@@ -1231,6 +1231,27 @@ test "a result that's back can't be traded for another, or for credits" {
   })
 }
 
+test "setting the clock back doesn't let a result be traded" {
+  with_server(() => {
+    kites = new_hangar("kites")
+    (ann, id) = (kites.intern, kites.order("load"))
+    wait_until("2027-03-02T06:01:00")
+    back = kites.tests()
+    expect back.int_at("tests.0.result.load.speeds.size") == 8
+
+    scenarios.move_clock(-5m)
+    expect is_refusal(correct(ann, id, kites.trainer, "drag"), 409, "already_back")
+    start([])
+    expect is_refusal(correct(ann, id, kites.trainer, "drag"), 409, "already_back")
+    wait_until("2027-03-02T06:00:00")
+    expect kites.tests().body == back.body and credits(ann) == 2
+
+    wait_until("2027-03-02T07:00:00")
+    corrected = correct(ann, kites.order("drag"), kites.trainer, "stall")
+    expect corrected.status() == 200 and corrected.int_at("credits_left") == 0
+  })
+}
+
 // Each way to see a test's result or its figures.
 type View = list | practice | trial
 
