@@ -1252,6 +1252,56 @@ test "setting the clock back doesn't let a result be traded" {
   })
 }
 
+// From Monday morning to Thursday morning.
+type HourOfWeek = Int where 0 <= it <= 72
+type TunnelStep = set_clock(HourOfWeek) | buy | correct | crash
+
+// It's a drag test, so only its wing is corrected, and credits never stand in the way.
+data Booked { id: Text, is_broad: Bool = false, result: Text? = none }
+
+test "whatever the clock does, a test can be corrected just until its result has been back" (
+  steps: [TunnelStep; 8],
+) {
+  set_time_limit(2m)
+  with_server(() => {
+    kites = new_hangar("kites")
+    var booked: List<Booked> = [Booked { id: kites.order("drag") }], hour = 0
+    for step in steps[..] + [TunnelStep.set_clock(0), :correct, :set_clock(72)] {
+      match step {
+        :set_clock(to) => {
+          scenarios.move_clock(1h * (to - hour))
+          hour = to
+        }
+        :buy => if booked.size < 5 { booked.push(Booked { id: kites.order("drag") }) }
+        :correct => for edit test in booked {
+          other = if test.is_broad { kites.trainer } else { kites.broad }
+          reply = correct(kites.intern, test.id, other, "drag")
+          if test.result is none {
+            expect reply.status() == 200
+            test.is_broad = not test.is_broad
+          } else {
+            expect is_refusal(reply, 409, "already_back")
+          }
+        }
+        :crash => {
+          scenarios.power_loss()
+          start([])
+        }
+      }
+
+      // Each test only ever shows one result.
+      wait(1m)
+      listed = kites.tests()
+      for i, edit test in booked {
+        shown = listed.json_at("tests.{i}")
+        if not shown.contains("result") { continue }
+        expect shown == (test.result else shown)
+        test.result = shown
+      }
+    }
+  })
+}
+
 // Each way to see a test's result or its figures.
 type View = list | practice | trial
 
