@@ -28,6 +28,8 @@
 12. **As if ordered that way.** A corrected test leaves us with the result and the credits that we'd have
     had by ordering it that way in the first place.
 13. **The league goes on.** A wrong clock that's been put right doesn't stop later weeks from opening and flying.
+14. **A result is final.** Once a running server has had a result back for a minute, the test never changes,
+    whatever the clock says later.
 
 ## Other rules
 - Only an organizer makes teams and seats the interns, since a spare team would mean spare tunnel tests.
@@ -46,7 +48,7 @@
   The wing has to be one that's still saved, and it's the same wing if its name and stations are.
 - A test that was bought on Thursday can be corrected until 06:00 on Friday, though none can be bought then.
 - Whether a result is back goes by the server's clock. If that's set back to before its `ready_at`, the
-  result is hidden again, and the test can be corrected, unless its week has closed.
+  result is hidden until then, even if the test is final.
 - While a team's correction is being saved, its list of tests, its practice and its other corrections wait
   for that. After 10 s they get 503 `busy`.
 - The analysis uses the handbook's materials. The tunnel and the flight use the week's batch.

@@ -107,7 +107,9 @@ week, which don't carry over. A `drag` test costs 1, a `stall` test 2 and a `loa
 
 Anyone on the team can correct a test to another wing or kind, as often as they like, until its result is
 back. It keeps its `id`, its `ready_at` and its place in the list, and the team pays the difference in price
-or gets it back. After that, a change is refused with 409 `already_back`.
+or gets it back. After that, a change is refused with 409 `already_back`. Once a running server has had the
+result back for a minute, that's final, even if its clock is set back or it's restarted. It has to save
+that fact, so time in which its disk takes no writes doesn't count toward the minute.
 
 **The flight** is eight legs, each a glide of 8 to 15 km and a climb in a thermal. The same pilot flies
 every glider, at the fastest speed (22 to 50 m/s) and bank for it, with no regard for its limits.
@@ -150,11 +152,12 @@ The proofs are for calls that don't panic, and take the library's code for stora
   that its week reveals. It never changes, and the times saved for the standings are its own.
 - A week's weather and materials never change, and it closes no sooner than its deadline.
 - A team's credits left and spent add up to what it was granted. A test is never removed, and keeps its
-  `id` and `ready_at`. Once it's due by the server's clock, it doesn't change at all.
-- Only a team changes its wings, tests and entry, and its entry only before the deadline.
-- A team's wings, tests, entries and logs are read only for someone on that team, or by Friday's job and
-  the store's rules. That an intern who has left can't get an old reply again, by repeating its
-  `Idempotency-Key`, is only tested.
+  `id` and `ready_at`. While it's due by the server's clock, all that can happen to it is to be marked
+  final. After that it never changes, whatever the time. That it's marked within a minute is only tested.
+- Only a team changes its wings, tests and entry, apart from that mark, and its entry only before the deadline.
+- A team's wings, tests, entries and logs are read only for someone on that team, or by Friday's job, the
+  job that marks tests final and its index, and the store's rules. That an intern who has left can't get an
+  old reply again, by repeating its `Idempotency-Key`, is only tested.
 - Only an organizer seats people. She's trusted not to seat a spy.
 - Practice and replays save nothing, which the compiler checks.
 
@@ -166,7 +169,7 @@ right team, week, wing, test and time, saves what they change, and sends their a
   few credits or too little time.
 - **Correcting.** A correction takes or gives back exactly the difference in price, and touches no other
   test. One that's refused, or that names what the test already is, changes nothing. In an open week, the
-  tunnel refuses it only for too few credits or a result that's back. Buying a test and then correcting it
+  tunnel refuses it only for too few credits or a result that's back or final. Buying a test and then correcting it
   leaves the same credits and tests as ordering it that way at first. The same for longer runs of orders,
   and that corrections stop at the deadline, are only tested.
 - **Results.** A result is the kind of report that was last ordered, on that wing built from the week's

@@ -59,6 +59,14 @@ pub fn Teammate.flight(self, state: State, friday: Date) -> Flight? {
   @open(try state.flights.get((friday, @team())))
 }
 
+// The morning's job acts for no team, and sees nothing of the account.
+pub fn finalize_tests(team: Str, stored: Private<Account>, now: Moment) -> Private<Account> {
+  found = stored.read(private_rows.read_as(team)) else panic("a row belongs to the team in its key")
+  var account = copy found
+  account.finalize(now)
+  Private(team, account)
+}
+
 // Friday's job acts for no team. It never sees the wing, and of the flight only what's public.
 pub fn fly_entry(closed: Week, team: Str, entry: Private<Wing>) -> (Private<Flight>, Run) {
   require closed.is_closed

@@ -1,12 +1,14 @@
-// The routes for buying and correcting tunnel tests, and reading their results.
+// The routes for buying and correcting tunnel tests and reading their results, and the job that
+// makes those final.
 import error
 import json { Json }
 import time { Date }
 import server/http { Created, Request, Response, SignedIn }
 import server/private_rows { Private }
+import server/saved_state { Tx }
 import server/verbs { Verbs }
 import ./access
-import ./state { database }
+import ./state { database, State }
 import ./tunnel { Kind, Report, Test }
 import ./turns
 import ./wing { Wing }
@@ -115,6 +117,13 @@ fn correct(
       http.json_of(200, Receipt { credits_left: account.left, test: corrected })
     })
   })
+}
+
+// The morning's job, for a week and a team whose results have come back.
+pub fn finalize(edit state: State, edit tx: Tx, key: (Date, Text)) {
+  tx.allow_when_full()  // Results can still be read while the disk is full.
+  stored = state.accounts.get(key) else panic("an account that's due is there")
+  state.accounts.put(key, access.finalize_tests(key.1, stored, tx.now))
 }
 
 fn too_few_credits() -> error.Error {

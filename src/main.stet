@@ -28,18 +28,22 @@ import ./week { Week }
 import ./weeks
 import ./wings
 
-// A team's rows can only be read for someone who's on that team now, by Friday's job, or by the
-// rules.
+// A team's rows can only be read for someone who's on that team now, by Friday's job or the
+// morning's, or by the rules.
 claim never uses private_rows.read_as except [
   access.reader_for,
   access.writer_for,
   access.fly_entry,
+  access.finalize_tests,
   state.State.rules,
 ]
 
 // A closed week shows its weather, so no route may close one, even a copy.
 claim never uses Week.close except [friday.close_week]
 claim never uses access.fly_entry except [friday.close_week]
+
+// Only the morning's job may open any team's account.
+claim never uses access.finalize_tests except [bookings.finalize]
 
 // Only a test that's paid for is built from the week's real materials.
 claim never uses Week.build except [tunnel.Account.buy, tunnel.Account.correct]
@@ -70,6 +74,10 @@ fn add_league_routes(edit router: http.Router<Text>) {
   })
 
   router.background(() => friday.open_missing_weeks())
+  router.background(() => {
+    jobs.when_due(database, state => state.accounts.times(it => it.results), bookings.finalize)
+  })
+
   router.health("/healthz", () => true)
 }
 

@@ -1252,6 +1252,45 @@ test "setting the clock back doesn't let a result be traded" {
   })
 }
 
+// Nothing at all can be saved on this full disk, so the minute starts once it has room.
+test "a result that came back while the disk was full can't be traded either" {
+  with_server(() => {
+    kites = new_hangar("kites")
+    id = kites.order("load")
+    wait_until("2027-03-02T05:59:00")
+    scenarios.set_disk_fault(:full)
+    wait(2m)
+    expect kites.tests().contains("result")
+    scenarios.set_disk_fault(:ok)
+    wait(1m)
+    scenarios.move_clock(-5m)
+    expect is_refusal(correct(kites.intern, id, kites.trainer, "drag"), 409, "already_back")
+  })
+}
+
+test "a full league's results are all final within a minute, even on a slow disk" {
+  set_time_limit(5m)
+  with_server(() => {
+    (olga, ann) = (log_in("olga"), sign_up("ann"))
+    booked = List.filled_by(500, i => {
+      seat = "/teams/{add_team(olga, "{i}").text_at("id")}/members/ann"
+      _ = olga.put(seat, "")
+      id = save_wing(ann, trainer())
+      (seat, id, buy(ann, id, "stall").text_at("test.id"))
+    })
+
+    wait_until("2027-03-02T05:59:59")
+    scenarios.set_disk_fault(:slow(200ms))
+    wait(61s)
+    scenarios.move_clock(-1h)
+    scenarios.set_disk_fault(:ok)
+    for (seat, wing_id, test_id) in booked {
+      _ = olga.put(seat, "")
+      expect is_refusal(correct(ann, test_id, wing_id, "drag"), 409, "already_back")
+    }
+  })
+}
+
 // From Monday morning to Thursday morning.
 type HourOfWeek = Int where 0 <= it <= 72
 type TunnelStep = set_clock(HourOfWeek) | buy | correct | crash

@@ -35,6 +35,15 @@ pub WeekIndexes is store.Indexes<Date, Week> {
   }
 }
 
+pub data AccountIndexes { results: store.Due }
+
+pub AccountIndexes is store.Indexes<(Date, Text), Private<Account>> {
+  fn add_keys(edit self, _key: (Date, Text), row: Private<Account>) {
+    due = row.read_for_index(@results).next_due()
+    @results.add(due)
+  }
+}
+
 pub type State {
   pub teams: store.Table<Text, Team, store.InMemory, TeamIndexes> = store.Table(),
 
@@ -47,7 +56,8 @@ pub type State {
   pub wings: store.Table<(Text, Text), Private<Wing>> = store.Table(),
 
   // By Friday and team.
-  pub accounts: store.Table<(Date, Text), Private<Account>> = store.Table(),
+  pub accounts: store.Table<(Date, Text), Private<Account>, store.InMemory, AccountIndexes> =
+    store.Table(),
   pub entries: store.Table<(Date, Text), Private<Wing>> = store.Table(),
   pub flights: store.Table<(Date, Text), Private<Flight>> = store.Table(),
   pub runs: store.Table<(Date, Text), Run> = store.Table(),
@@ -114,8 +124,14 @@ pub State is saved_state.Stored {
       tx.keeps_rule("a week keeps its weather, and closes only at its deadline", weeks_only_close)
     proved require kept_weeks_only_close
 
-    own_accounts = accounts.all_changes(before.accounts, ((_, team), _, account) => {
-      before.is_change_by(team, tx) and belongs_to(account, team)
+    own_accounts = accounts.all_changes(before.accounts, ((_, team), old_row, new_row) => {
+      reader = private_rows.read_as(team)
+      only_finalizes = old_row is some(old_stored)
+        and old_stored.read(reader) is some(earlier)
+        and new_row is some(new_stored)
+        and new_stored.read(reader) is some(later)
+        and later.only_finalizes(earlier, tx.now)
+      (before.is_change_by(team, tx) or only_finalizes) and belongs_to(new_row, team)
     })
 
     kept_own_accounts = tx.keeps_rule("only a team spends its credits", own_accounts)

@@ -104,6 +104,35 @@ test "a test changes only before it's back" {
   expect is_allowed("ann", state => put_account(edit state, [:stall, :drag]), tuesday_morning)
 }
 
+fn finalize(edit state: State, kinds: [Kind] = [:stall]) {
+  var account = account_with(kinds, state)
+  account.finalize(tuesday_morning)
+  state.accounts.put((friday, "kites"), Private("kites", account))
+}
+
+test "a job may make a test final once it's back, and do nothing else to it" {
+  expect is_allowed("", state => finalize(edit state), tuesday_morning)
+  expect not is_allowed("", state => finalize(edit state), tuesday_morning - 1ms)
+  expect not is_allowed("", state => finalize(edit state, [:drag]), tuesday_morning)
+  expect not is_allowed("", state => finalize(edit state, [:stall, :drag]), tuesday_morning)
+}
+
+test "a test that's final never changes, whatever the time" {
+  (now, kind) = (each(monday, tuesday_morning), each(Kind.stall, Kind.drag))
+  expect not is_allowed(
+    "ann",
+    state => put_account(edit state, [kind]),
+    now,
+    state => finalize(edit state),
+  )
+  expect not is_allowed(
+    "ann",
+    state => finalize(edit state, [:load]),
+    now,
+    state => finalize(edit state),
+  )
+}
+
 test "a test keeps its id and the time that it's due" {
   (id, bought_at) = each(("other", monday), ("", monday - 24h), ("", monday + 24h))
   expect not is_allowed("ann", state => {

@@ -32,6 +32,9 @@ pub type Test {
   pub readonly shape: Wing,
   pub readonly ready_at: Moment,
   report: Report,
+
+  // It's set just after the result is back, so that a clock that's set back can't undo that.
+  pub readonly is_final: Bool = false,
 }
 
 pub Test is store.Row
@@ -112,10 +115,12 @@ pub fn Account.correct(edit self, at: Int, kind: Kind, shape: Wing, current: Wee
   spec is_same = kind == was.kind and shape == was.shape
 
   claim if fails or is_same { identical(self, old self) }
-  claim succeeds == (is_same or (kind.price <= old @left + was.price and now < was.ready_at))
+  claim succeeds
+    == (is_same
+      or (kind.price <= old @left + was.price and now < was.ready_at and not was.is_final))
 
   // Nobody gets a second result, or credits back, for a test that they could have read.
-  claim if was.report_at(now) is not none { identical(self, old self) }
+  claim if was.report_at(now) is not none or was.is_final { identical(self, old self) }
 
   claim @granted == old @granted and @tests.size == (old @tests).size
   claim every i in 0..@tests.size { i == at or @tests[i] == (old @tests)[i] }
@@ -139,11 +144,26 @@ pub fn Account.correct(edit self, at: Int, kind: Kind, shape: Wing, current: Wee
   if difference > @left { fail CorrectionRefusal.too_few_credits }
 
   // The team may have read this result, and would see the new one at once, without paying for both.
-  if now >= mistaken.ready_at { fail CorrectionRefusal.already_back }
+  if now >= mistaken.ready_at or mistaken.is_final { fail CorrectionRefusal.already_back }
 
   report = run_test(kind, shape, current)
   @left -= difference
   @tests[at] = Test { ..mistaken, kind, price: kind.price, shape, report }
+}
+
+// When `finalize` next has something to do.
+pub fn Account.next_due(self) -> Moment? {
+  @tests.filter(bought => not bought.is_final).map(bought => bought.ready_at).min()
+}
+
+// Makes the tests that are back final.
+pub fn Account.finalize(edit self, now: Moment) {
+  claim @only_finalizes(old self, now)
+  claim every bought in @tests { bought.is_final or now < bought.ready_at }
+
+  for edit bought in @tests {
+    if now >= bought.ready_at { bought.is_final = true }
+  }
 }
 
 // Buying a test and correcting it leaves the account that the right order would have.
@@ -208,13 +228,30 @@ spec fn if_tested<T: Exact>(account: Account, kind: Kind, now: Moment, figure: T
   if account.has_result(kind, now) { figure } else { none }
 }
 
-// Whether this is `earlier` with some more tests bought, or some corrected that aren't back yet.
+// Whether this is `earlier` with some more tests bought, some corrected that aren't back yet, or
+// some made final that are.
 pub fn Account.follows(self, earlier: Account, now: Moment) -> Bool {
   @granted == earlier.granted
     and @tests.size >= earlier.tests.size
     and every i in 0..earlier.tests.size { earlier.tests[i].may_become(@tests[i], now) }
 }
 
+// Whether this is `earlier` with no change, except that some tests that are back were made final.
+pub fn Account.only_finalizes(self, earlier: Account, now: Moment) -> Bool {
+  @granted == earlier.granted
+    and @left == earlier.left
+    and @tests.size == earlier.tests.size
+    and every i in 0..@tests.size { @tests[i].only_finalizes(earlier.tests[i], now) }
+}
+
 fn Test.may_become(self, later: Test, now: Moment) -> Bool {
-  later == self or (now < @ready_at and later.id == @id and later.ready_at == @ready_at)
+  // A test that's final never changes, whatever the time.
+  claim if result and @is_final { later == self }
+
+  later.only_finalizes(self, now)
+    or (now < @ready_at and not @is_final and later.id == @id and later.ready_at == @ready_at)
+}
+
+fn Test.only_finalizes(self, earlier: Test, now: Moment) -> Bool {
+  self == earlier or (now >= earlier.ready_at and self == Test { ..earlier, is_final: true })
 }
