@@ -1,10 +1,8 @@
 # Notes
 
 ## Open questions
-1. **Should a test be correctable once its result is back?** The ticket for corrections allows any test in
-   an open week, and keeps its `ready_at`. A team could then read a result, correct the test, read the new
-   one at once, and so get every kind of test of every wing for one credit. That breaks rules 2 and 3, so
-   for now it's refused, with 409 `already_back`. A team that wants another result buys another test.
+1. **Should a refusal be repeated too?** The ticket says that a repeat gets the first reply. A purchase or a
+   correction that was refused saved nothing, so for now its repeat is tried afresh, and may then succeed.
 
 ## Rules that must always hold
 1. **Same air.** Every entry meets the same rising air and wind, and it's within the outline that was
@@ -22,7 +20,7 @@
 8. **Practice gives nothing away.** It tells us nothing of the real weather, and of the real batch only
    what our own tests have brought back.
 9. **One way to fly.** A trial or a replay is flown just as Friday's flight is: the same wing, course and
-   materials give the same log.
+   materials give the same log under today's rules.
 10. **Looking is free.** Practicing and replaying change no credits, entries, logs, standings or league points.
 11. **Whole corrections.** A correction happens whole or not at all. One that's refused changes nothing.
 12. **As if ordered that way.** A corrected test leaves us with the result and the credits that we'd have
@@ -31,10 +29,15 @@
 14. **A result is final.** Once a running server has had a result back for a minute, the test never changes,
     whatever the clock says later.
 
-## Other rules
-- Only an organizer makes teams and seats the interns, since a spare team would mean spare tunnel tests.
+## Settled by the owner
+- A test can't be corrected once its result is back. A team that wants another result buys another test.
 - The organizer is trusted. She can seat herself or a spare account on any team, read its results and
   leave, and the team isn't told.
+- Saved results, logs and standings stay as they are when the rules change. A replay flies by today's
+  rules, so it can differ from an earlier version's log.
+
+## Other rules
+- Only an organizer makes teams and seats the interns, since a spare team would mean spare tunnel tests.
 - The last organizer can delete her account like anyone else. Her name can't be an organizer's again.
 - Nobody signs up by email address, since no mail is sent to confirm one. Other names aren't checked, so
   the organizer should ask an intern for theirs.

@@ -141,7 +141,8 @@ in the order asked:
 **A replay** is free too, and flies any saved wing through a flown week's real course and batch. Its
 `standing` is what the wing would have earned in place of the team's entry, against the other teams' real
 results. If the team entered, `gained_s` has for each cause the real flight's time less the replay's,
-over the legs that both completed.
+over the legs that both completed. Saved results, logs and standings stay as they are when the server is
+upgraded. A replay flies by today's rules, so it can differ from an earlier version's log of the same wing.
 
 ## How sure it is
 
@@ -149,7 +150,7 @@ The proofs are for calls that don't panic, and take the library's code for stora
 
 **Proved of every route and job**
 - **Same air.** A saved flight is its entry's wing, flown leg by leg through the course and with the batch
-  that its week reveals. It never changes, and the times saved for the standings are its own.
+  that its week reveals, by the rules when it was flown. It never changes, and the times saved for the standings are its own.
 - A week's weather and materials never change, and it closes no sooner than its deadline.
 - A team's credits left and spent add up to what it was granted. A test is never removed, and keeps its
   `id` and `ready_at`. While it's due by the server's clock, all that can happen to it is to be marked
