@@ -96,10 +96,11 @@ forgotten once the server's clock says that it's nine days old, even if that clo
 long wing has less induced drag, but is much heavier. A narrow part is light, but weak, and stalls sooner.
 
 Stalls are looked for at each station, and in the 48 strips that the analysis lists in `lift_spread`. Those
-are up to half a meter long, so a sharp kink is inexact. If one station is up to 40% narrower than the wing
-half a meter to either side, and twisted up by 3° more, `max_lift` is within 0.05 of a finer model's, which is
-2.5 m/s of gust. In the worst wings that we could find, whose width and twist swing from limit to limit, it's
-about 0.35 too high or too low. If two places stall within that error of each other, either may be named.
+are up to half a meter long, so a sharp kink is inexact. On a tapered wing with one station that's up to 40%
+narrower than it is half a meter to either side, and has up to 3° more twist, `max_lift` is within 0.05 of a
+finer model's. That's 2.5 m/s of gust. In the worst wings that we could find, whose width and twist swing from
+limit to limit, it's about 0.35 too high or too low. If two places stall within the error of each other, either
+may be named.
 
 **The tunnel.** The free analysis uses the handbook's materials. Each week's real batch has up to 20% more
 or less strength, 15% more or less skin drag, and stalls a little sooner or later. A team has 5 credits a
