@@ -151,7 +151,8 @@ The proofs are for calls that don't panic, and take the library's code for stora
 
 **Proved of every route and job**
 - **Same air.** A saved flight is its entry's wing, flown leg by leg through the course and with the batch
-  that its week reveals, by the rules when it was flown. It never changes, and the times saved for the standings are its own.
+  that its week reveals, by the rules when it was flown. It never changes, and the times saved for the
+  standings are its own.
 - A week's weather and materials never change, and it closes no sooner than its deadline.
 - A team's credits left and spent add up to what it was granted. A test is never removed, and keeps its
   `id` and `ready_at`. While it's due by the server's clock, all that can happen to it is to be marked
@@ -171,9 +172,9 @@ right team, week, wing, test and time, saves what they change, and sends their a
   few credits or too little time.
 - **Correcting.** A correction takes or gives back exactly the difference in price, and touches no other
   test. One that's refused, or that names what the test already is, changes nothing. In an open week, the
-  tunnel refuses it only for too few credits or a result that's back or final. Buying a test and then correcting it
-  leaves the same credits and tests as ordering it that way at first. The same for longer runs of orders,
-  and that corrections stop at the deadline, are only tested.
+  tunnel refuses it only for too few credits or a result that's back or final. Buying a test and then
+  correcting it leaves the same credits and tests as ordering it that way at first. The same for longer runs
+  of orders, and that corrections stop at the deadline, are only tested.
 - **Results.** A result is the kind of report that was last ordered, on that wing built from the week's
   batch. It's due at 06:00 the day after it was bought, and until then a test looks the same whatever its
   result. The figures in a report are only tested.

@@ -42,8 +42,9 @@ claim never uses private_rows.read_as except [
 claim never uses Week.close except [friday.close_week]
 claim never uses access.fly_entry except [friday.close_week]
 
-// Only the morning's job may open any team's account.
+// Only the morning's job and its index may open any team's account.
 claim never uses access.finalize_tests except [bookings.finalize]
+claim never uses private_rows.Private.read_for_index except [state.AccountIndexes.add_keys]
 
 // Only a test that's paid for is built from the week's real materials.
 claim never uses Week.build except [tunnel.Account.buy, tunnel.Account.correct]
