@@ -1,9 +1,9 @@
 import ./materials { handbook }
-import ./samples { Sketch, is_near, trainer, wing_of }
+import ./samples { Sketch, is_near, plank, trainer, wing_of }
 import ./wing { Twist }
 
 test "a plank weighs what its materials do" {
-  expect is_near(Glider(wing_of([(0, 1, 0), (5, 1, 0)]), handbook).wing_mass, 100.0, 1e-6)
+  expect is_near(Glider(plank(), handbook).wing_mass, 100.0, 1e-6)
 }
 
 test "the trainer glides like a club sailplane" {
@@ -13,12 +13,12 @@ test "the trainer glides like a club sailplane" {
   expect 6.0 < glider.strength(40.0).most < 9.0
 }
 
-test "a plank stalls at the root, and a pointed wing near the tip unless it's washed out" {
+test "a rectangle stalls at the root, and a sharp taper near the tip unless it's washed out" {
   expect Glider(wing_of([(0, 1, 0), (4, 1, 0), (8, 1, 0)]), handbook).stall().part.from_m == 0
-  pointed = Glider(wing_of([(0, 1.4, 0), (4, 0.8, 0), (8, 0.2, 0)]), handbook).stall()
-  washed_out = Glider(wing_of([(0, 1.4, 0), (4, 0.8, -1), (8, 0.2, -5)]), handbook).stall()
-  expect pointed.part.worst_at_m > 6
-  expect washed_out.most > pointed.most and washed_out.part.worst_at_m < pointed.part.worst_at_m
+  untwisted = Glider(wing_of([(0, 1.4, 0), (4, 0.8, 0), (8, 0.2, 0)]), handbook).stall()
+  twisted = Glider(wing_of([(0, 1.4, 0), (4, 0.8, -1), (8, 0.2, -5)]), handbook).stall()
+  expect untwisted.part.worst_at_m > 6
+  expect twisted.most > untwisted.most and twisted.part.worst_at_m < untwisted.part.worst_at_m
 }
 
 test "a part that's twisted up is the one that stalls" {
@@ -28,15 +28,14 @@ test "a part that's twisted up is the one that stalls" {
 }
 
 test "a waist is where the spar gives, wherever it falls between strips" {
-  waist = Meters.units(each(101, 333, 507))
-  shape =
-    wing_of([(0, 1.3, 0), (waist - 0.5, 1.2, 0), (waist, 0.3, 0), (waist + 0.5, 1, 0), (9, 0.6, 0)])
-  expect Glider(shape, handbook).strength(35.0).part.worst_at_m == waist
+  at = Meters.units(each(101, 333, 507))
+  shape = wing_of([(0, 1.3, 0), (at - 0.5, 1.2, 0), (at, 0.3, 0), (at + 0.5, 1, 0), (9, 0.6, 0)])
+  expect Glider(shape, handbook).strength(35.0).part.worst_at_m == at
 }
 
 test "a plank's root carries the moment that a hand calculation gives" {
   // Each half lifts 165 kg at about 46% of its 5 m, and its own 50 kg hangs at 50%.
-  limit = Glider(wing_of([(0, 1, 0), (5, 1, 0)]), handbook).strength(30.0)
+  limit = Glider(plank(), handbook).strength(30.0)
   expect limit.part.worst_at_m == 0
   expect is_near(limit.most, 12000.0 / (9.81 * (165.0 * 2.32 - 50.0 * 2.5)), 0.05)
 }

@@ -1,6 +1,6 @@
 import ./materials { Materials, handbook }
 import ./pilot
-import ./samples { fair, hook, paddle, plain, taper, tight, trainer, waist, wasp, wing_of }
+import ./samples { fair, hook, paddle, plain, pointed, taper, tight, tiny, trainer, waist, wasp }
 import ./weather { Leg }
 
 test "a clean flight has no faults, and names its biggest loss" {
@@ -26,8 +26,7 @@ test "a stall at a waist is written up like any other" {
 }
 
 test "a near miss says that the wing had less than it needed" {
-  pointed = wing_of([(0, 1.5, 0), (8, 0.4, 0)])
-  page = write_up(pilot.fly(pointed, handbook, [Leg { ..fair, gust_m_s: 9.6 }]))
+  page = write_up(pilot.fly(pointed(), handbook, [Leg { ..fair, gust_m_s: 9.6 }]))
   expect page.faults[0].asked > page.faults[0].limit
 }
 
@@ -53,7 +52,7 @@ test "a leg on which the wing stalls and is overloaded names both" {
 }
 
 test "a glide that's both too slow and too rough for the wing names both faults" {
-  page = write_up(pilot.fly(wing_of([(0, 0.15, 0), (3, 0.15, 0)]), handbook, [fair]))
+  page = write_up(pilot.fly(tiny(), handbook, [fair]))
   expect page.faults.map(line => (line.leg, line.kind, line.phase))
     == [(1, :stall, :gliding), (1, :overload, :gliding)]
 }

@@ -17,7 +17,7 @@ import ./logbook
 import ./materials { Known, Materials }
 import ./pilot
 import ./reports
-import ./samples { hook, trainer, wasp, wing_of }
+import ./samples { broad, hook, hourglass, tiny, trainer, wasp, wing_of }
 import ./tally
 import ./trials { Briefing }
 import ./tunnel { Kind }
@@ -458,7 +458,7 @@ test "no outsider can tell which wing a team flew, or what its log says" {
       owner: ann,
       outsiders: [bo, olga, anonymous()],
       () => enter(ann, save_wing(ann, wasp())),
-      () => enter(ann, save_wing(ann, wing_of([(0, 0.15, 0), (3, 0.15, 0)]))),
+      () => enter(ann, save_wing(ann, tiny())),
     )
 
     wait_until("2027-03-05T16:00:10")
@@ -709,16 +709,15 @@ fn with_moderate_weather(scene: fn()) {
 }
 
 // A team, and the ids of its wings.
-data Hangar { intern: TestClient, trainer: Text, broad: Text, wasp: Text }
+data Hangar { intern: TestClient, trainer: Text, broad: Text, hourglass: Text }
 
-// Its Wasp is always overloaded on the first leg, between stations 2 and 3.
 fn new_hangar(name: Str) -> Hangar {
   intern = new_team(name)
   Hangar {
     intern,
     trainer: save_wing(intern, trainer()),
-    broad: save_wing(intern, wing_of([(0, 1.6, 0), (4, 1.35, 0), (8, 0.8, -1.5)], "Broad")),
-    wasp: save_wing(intern, wing_of([(0, 1.4, 0), (3, 0.3, 0), (8, 1.2, 0)], "Wasp")),
+    broad: save_wing(intern, broad()),
+    hourglass: save_wing(intern, hourglass()),
   }
 }
 
@@ -748,7 +747,7 @@ fn is_refusal(reply: Reply, status: Int, code: Str) -> Bool {
 
 test "practice tallies each wing, in the order asked, and costs nothing" {
   with_moderate_weather(() => {
-    Hangar { intern, trainer: sound, wasp: frail, .. } = new_hangar("kites")
+    Hangar { intern, trainer: sound, hourglass: frail, .. } = new_hangar("kites")
     reply = practice_with(intern, [frail, sound])
     expect reply.status() == 200 and reply.json_at("known") == "\{}"
     expect reply.int_at("wings.size") == 2
@@ -757,7 +756,7 @@ test "practice tallies each wing, in the order asked, and costs nothing" {
     expect reply.json_at("wings.0")
       == `{"id":"`
         + frail
-        + `","name":"Wasp","finished":0,"came_down":`
+        + `","name":"Hourglass","finished":0,"came_down":`
         + every_trial
         + `,"mean_points":0.00,"faults":[`
         + `{"kind":"overload","from_station":2,"to_station":3,"trials":100,"first_trial":1}]}`
@@ -771,7 +770,8 @@ test "practice tallies each wing, in the order asked, and costs nothing" {
 
 test "a wing's trials, read one by one, give its mean time and its faults" {
   set_time_limit(2m)
-  design = each(trainer(), wing_of([(0, 1.5, 0), (8, 0.4, 0.5)], "Pointed"))
+  stalls_sometimes = wing_of([(0, 1.5, 0), (8, 0.4, 0.5)])
+  design = each(trainer(), stalls_sometimes)
   with_moderate_weather(() => {
     ann = new_team("ann")
     id = save_wing(ann, design)
@@ -810,7 +810,7 @@ test "a trial is a flight within the outline, and is the same for every team aft
 
     for field in ["course", "materials"] {
       expect trials.any(trial => trial.json_at(field) != trials[0].json_at(field))
-      expect get_trial(kites.intern, kites.wasp, 7).json_at(field) == trials[6].json_at(field)
+      expect get_trial(kites.intern, kites.hourglass, 7).json_at(field) == trials[6].json_at(field)
     }
 
     kill()
@@ -827,7 +827,7 @@ test "once a load test is back, that team's trials have the real strength" {
     (kites, owls) = (new_hangar("kites"), new_hangar("owls"))
     before = kites.trainer_trials()
     (kites_before, owls_before) = (kites.practice(), owls.practice())
-    expect buy(kites.intern, kites.wasp, "load").status() == 201
+    expect buy(kites.intern, kites.hourglass, "load").status() == 201
     wait_until("2027-03-02T05:59:00")
     expect kites.practice().body == kites_before.body
     expect bodies(kites.trainer_trials()) == bodies(before)
@@ -879,7 +879,7 @@ test "a stall test and a drag test give three figures, and leave the strength to
 test "practice takes one to four of the team's own wings, until the deadline" {
   with_server(() => {
     (kites, owls, cy) = (new_hangar("kites"), new_hangar("owls"), sign_up("cy"))
-    (ann, id) = (kites.intern, kites.wasp)
+    (ann, id) = (kites.intern, kites.hourglass)
     five = List.filled_by(5, _ => save_wing(ann, wasp()))
     for ids in [[], five, [kites.trainer, id, kites.trainer]] {
       expect practice_with(ann, ids).status() == 400
@@ -887,7 +887,7 @@ test "practice takes one to four of the team's own wings, until the deadline" {
 
     expect practice_with(ann, five[..4]).int_at("wings.size") == 4
     unknown = practice_with(ann, [id, "nothing"])
-    expect unknown.status() == 404 and practice_with(ann, [id, owls.wasp]).body == unknown.body
+    expect unknown.status() == 404 and practice_with(ann, [id, owls.hourglass]).body == unknown.body
     expect practice_with(ann, [id], next_week).status() == 404
     expect is_refusal(practice_with(cy, [id]), 403, "no_team")
 
@@ -930,10 +930,10 @@ fn place_and_points(reply: Reply) -> (Int, Int) {
 
 const no_gain: Str = `{"cruising":0.0,"wind":0.0,"induced_drag":0.0,"profile_drag":0.0,"fuselage_drag":0.0,"sinking_air":0.0,"circling":0.0,"stalls":0.0}`
 
-// Kites enter their Wasp and Owls their Trainer, and the week is flown.
+// Kites enter their Hourglass and Owls their Trainer, and the week is flown.
 fn fly_kites_and_owls() -> (Hangar, Hangar) {
   (kites, owls) = (new_hangar("kites"), new_hangar("owls"))
-  expect enter(kites.intern, kites.wasp).status() == 200
+  expect enter(kites.intern, kites.hourglass).status() == 200
   expect enter(owls.intern, owls.trainer).status() == 200
   wait_until("2027-03-05T16:00:10")
   (kites, owls)
@@ -954,7 +954,7 @@ test "a replay shows what another wing would have earned, and earns nothing" {
       == `{"place":2,"team":"kites","points":0,"flights":1}`
 
     larks = new_hangar("larks")
-    late = replay(larks.intern, larks.wasp)
+    late = replay(larks.intern, larks.hourglass)
     expect place_and_points(late) == (2, 0) and not late.contains("gained_s")
     expect larks.intern.get("{this_week}/standings").int_at("standings.size") == 2
   })
@@ -1020,7 +1020,7 @@ fn records(intern: TestClient) -> List<Text> {
 
 fn Hangar.try_wings(self) -> List<Text> {
   bodies([
-    practice_with(@intern, [@wasp], next_week),
+    practice_with(@intern, [@hourglass], next_week),
     get_trial(@intern, @broad, 1, next_week),
     replay(@intern, @broad),
   ])
@@ -1030,7 +1030,7 @@ test "teams that practice and replay at the same time get their own answers, and
   set_time_limit(2m)
   with_moderate_weather(() => {
     (kites, owls) = fly_kites_and_owls()
-    expect buy(kites.intern, kites.wasp, "load", next_week).status() == 201
+    expect buy(kites.intern, kites.hourglass, "load", next_week).status() == 201
     expect enter(owls.intern, owls.trainer, next_week).status() == 200
     wait(day)
 
@@ -1048,10 +1048,10 @@ test "practice follows from the date, the outline and the team's own results alo
   bias = each(Bias.low, Bias.high)
   scenarios.run(main_with_dice, settings: organizer_settings + ["DICE={bias.name}"], () => {
     (kites, owls) = (new_hangar("kites"), new_hangar("owls"))
-    expect buy(kites.intern, kites.wasp, "load").status() == 201
-    expect buy(owls.intern, owls.wasp, "drag").status() == 201
+    expect buy(kites.intern, kites.hourglass, "load").status() == 201
+    expect buy(owls.intern, owls.hourglass, "drag").status() == 201
     wait_until("2027-03-02T06:00:00")
-    expect buy(kites.intern, kites.wasp, "stall").status() == 201
+    expect buy(kites.intern, kites.hourglass, "stall").status() == 201
 
     outline = json.decode<Outline>(kites.intern.get(this_week).json_at("outline"))
     known = Known { spar_strength_percent: if bias is :low { 80 } else { 120 } }
@@ -1135,7 +1135,7 @@ test "a correction can be sent twice, and outlasts its wing and a restart" {
   with_server(() => {
     kites = new_hangar("kites")
     (ann, id) = (kites.intern, kites.order("stall"))
-    broad = json.decode<Wing>(ann.get("/wings/{kites.broad}").body)
+    design = json.decode<Wing>(ann.get("/wings/{kites.broad}").body)
     first = correct(ann, id, kites.broad, "stall")
     second = correct(ann, id, kites.broad, "stall")
     expect first.status() == 200 and second.status() == 200
@@ -1149,7 +1149,7 @@ test "a correction can be sent twice, and outlasts its wing and a restart" {
     wait_until("2027-03-02T06:00:00")
     stall = json.decode<reports.StallReport>(kites.tests().json_at("tests.0.result.stall"))
     wait_until("2027-03-05T16:00:10")
-    expect stall == reports.stall_report(Glider(broad, batch_of(ann.get(this_week))))
+    expect stall == reports.stall_report(Glider(design, batch_of(ann.get(this_week))))
   })
 }
 

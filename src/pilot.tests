@@ -2,7 +2,8 @@ import ./figures { Tenths }
 import ./materials { handbook }
 import ./reports
 import ./samples {
-  Sketch, broad, downwind, fair, hook, is_near, notched, stubby, trainer, wasp, wing_of,
+  Sketch, barn_door, downwind, fair, giant, hook, is_near, notched, pointed, slender, stubby, tiny,
+  trainer, upwind, wasp, wide_thermal, wing_of,
 }
 import ./weather { Gust }
 
@@ -54,13 +55,12 @@ test "a stall names its part, and costs time" {
 }
 
 test "an overload names its part, and ends the flight on that leg" {
-  slender = wing_of([(0, 1.1, 0), (5, 0.85, 0), (10, 0.4, -1)])
-  flight = fly(slender, handbook, [fair, Leg { ..fair, gust_m_s: 12, thermal_m_s: 5 }, fair])
+  flight = fly(slender(), handbook, [fair, Leg { ..fair, gust_m_s: 12, thermal_m_s: 5 }, fair])
   expect flight.legs.size == 1
   expect flight.ending is :overloaded(fault)
     and fault.part.from_m == 0
     and fault.asked > fault.limit
-  expect fly(wasp(), handbook, [fair]).ending is :overloaded(waist) and waist.part.worst_at_m == 3
+  expect fly(wasp(), handbook, [fair]).ending is :overloaded(pinch) and pinch.part.worst_at_m == 3
 }
 
 // At 50 m/s, its twist alone would bend the tip down too far. But in flight the lift holds it up,
@@ -74,12 +74,10 @@ test "a washed-out wing isn't overloaded by a load that it never meets" {
 
 test "a wing that can't carry the glider, reach the thermal or climb in it comes down" {
   expect fly(notched(), handbook, [downwind]).ending is :stalled(fault) and fault.phase is :gliding
-  tiny = wing_of([(0, 0.15, 0), (3, 0.15, 0)])
-  expect fly(tiny, handbook, [fair]).ending is :stalled_and_overloaded(_, _)
-  upwind = Leg { ..fair, distance_km: 15, headwind_m_s: 9 }
-  expect fly(wing_of([(0, 2.5, 0), (3, 2.5, 0)]), handbook, [upwind]).ending is :out_of_height
+  expect fly(tiny(), handbook, [fair]).ending is :stalled_and_overloaded(_, _)
+  expect fly(barn_door(), handbook, [upwind]).ending is :out_of_height
   feeble = Leg { ..fair, thermal_m_s: 1.8, thermal_radius_m: 100 }
-  expect fly(wing_of([(0, 2.5, 0), (15, 1.2, -3)]), handbook, [feeble]).ending is :no_climb
+  expect fly(giant(), handbook, [feeble]).ending is :no_climb
 }
 
 // The gusts that a leg can have on either side of a limit, and the weakest and strongest.
@@ -92,9 +90,7 @@ test "a wing stalls or is overloaded just when the gust is over its report's" (
   sketch: Sketch,
   batch: Materials,
 ) {
-  pointed = wing_of([(0, 1.5, 0), (8, 0.4, 0)])
-  slender = wing_of([(0, 1.1, 0), (5, 0.85, 0), (10, 0.4, -1)])
-  glider = Glider(each(sketch.wing(), pointed, slender), batch)
+  glider = Glider(each(sketch.wing(), pointed(), slender()), batch)
 
   stalling = reports.stall_report(glider).stalling_gust_m_s
   for gust in gusts_around(stalling) {
@@ -180,6 +176,6 @@ test "a flyable wing's log is true to its flight" (batch: Materials, course: [Le
 }
 
 test "so is the log of a wing that climbs only after its stall" {
-  expect fly(stubby(), handbook, [broad]).ending is :finished
-  check_flight(stubby(), handbook, [broad])
+  expect fly(stubby(), handbook, [wide_thermal]).ending is :finished
+  check_flight(stubby(), handbook, [wide_thermal])
 }

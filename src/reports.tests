@@ -1,6 +1,6 @@
 import ./materials { Materials }
 import ./pilot
-import ./samples { Sketch, is_near, taper, trainer, waist, wing_of }
+import ./samples { Sketch, is_near, plank, pointed, slender, taper, trainer, waist, wing_of }
 import ./weather { Gust, Leg }
 
 test "a well tapered wing's lift is spread nearly as an ellipse" {
@@ -51,32 +51,27 @@ fn gusty(gust_m_s: Gust) -> Leg {
 }
 
 test "the reported gusts are the ones that stall and break the wing in flight" {
-  pointed = wing_of([(0, 1.5, 0), (8, 0.4, 0)])
-  stalling = analyze(pointed).stall.stalling_gust_m_s
-  expect pilot.fly(pointed, handbook, [gusty(stalling - 0.1)]).legs[0].stall is none
-  expect pilot.fly(pointed, handbook, [gusty(stalling + 0.1)]).legs[0].stall is not none
+  stalling = analyze(pointed()).stall.stalling_gust_m_s
+  expect pilot.fly(pointed(), handbook, [gusty(stalling - 0.1)]).legs[0].stall is none
+  expect pilot.fly(pointed(), handbook, [gusty(stalling + 0.1)]).legs[0].stall is not none
 
-  slender = wing_of([(0, 1.1, 0), (5, 0.85, 0), (10, 0.4, -1)])
-  breaking = analyze(slender).load.speeds[7].breaking_gust_m_s
-  expect pilot.fly(slender, handbook, [gusty(breaking - 0.1)]).ending is :finished
-  expect pilot.fly(slender, handbook, [gusty(breaking + 0.1)]).ending is :overloaded(_)
+  breaking = analyze(slender()).load.speeds[7].breaking_gust_m_s
+  expect pilot.fly(slender(), handbook, [gusty(breaking - 0.1)]).ending is :finished
+  expect pilot.fly(slender(), handbook, [gusty(breaking + 0.1)]).ending is :overloaded(_)
 }
 
 test "a wing stands a gust of exactly the reported strength" {
-  pointed = wing_of([(0, 1.5, 0), (8, 0.4, 0)])
-  stalling = analyze(pointed).stall.stalling_gust_m_s
-  slender = wing_of([(0, 1.1, 0), (5, 0.85, 0), (10, 0.4, -1)])
-  breaking = analyze(slender).load.speeds[7].breaking_gust_m_s
-  stalls = pilot.fly(pointed, handbook, [gusty(stalling)]).legs[0].stall is not none
-  breaks = pilot.fly(slender, handbook, [gusty(breaking)]).ending is not :finished
+  stalling = analyze(pointed()).stall.stalling_gust_m_s
+  breaking = analyze(slender()).load.speeds[7].breaking_gust_m_s
+  stalls = pilot.fly(pointed(), handbook, [gusty(stalling)]).legs[0].stall is not none
+  breaks = pilot.fly(slender(), handbook, [gusty(breaking)]).ending is not :finished
   expect (stalls, breaks) == (false, false)
 }
 
 // A plank that's 1 m wide and has no twist loses nothing for being narrow, so each of its figures
 // is in proportion to one of the batch's.
 test "a batch scales the handbook's figures by its percentages" (batch: Materials) {
-  plank = wing_of([(0, 1, 0), (5, 1, 0)])
-  (free, built) = (analyze(plank), Glider(plank, batch))
+  (free, built) = (analyze(plank()), Glider(plank(), batch))
   lift = F64(free.stall.max_lift) * F64(batch.max_lift_percent) / 100.0
   expect is_near(F64(stall_report(built).max_lift), lift, 0.0012)
 

@@ -6,8 +6,8 @@ import ./logbook { FaultKind }
 import ./materials { Materials, handbook }
 import ./pilot
 import ./samples {
-  Sketch, broad, downwind, fair, hook, notched, paddle, plain, stubby, taper, tight, trainer, waist,
-  wasp, wing_of,
+  Sketch, barn_door, downwind, fair, giant, hook, notched, paddle, plain, stubby, taper, tight,
+  tiny, trainer, upwind, waist, wasp, wide_thermal, wing_of,
 }
 import ./weather { Gust, Leg, Radius, Updraft }
 import ./wing { Part, Wing }
@@ -121,7 +121,7 @@ test "any wing's flight goes as the rules say" (
 
 // Few generated wings get as far as a thermal.
 test "so does that of a wing that can get near its limits" (batch: Materials, course: [Leg; 3]) {
-  check_flight(each(trainer(), hook(), paddle(), notched(), slender(), stubby()), batch, course)
+  check_flight(each(trainer(), hook(), paddle(), notched(), lanky(), stubby()), batch, course)
 }
 
 // Few generated thermals are so poor that a stall can decide whether the wing stays up.
@@ -137,7 +137,8 @@ test "so does that of a wing that may stall in a weak, narrow thermal" (
 type WeakUpdraft = Updraft where it <= 2.6
 type NarrowRadius = Radius where it <= 150
 
-fn slender() -> Wing { wing_of([(0, 0.8, 1), (6.4, 1.1, 1), (12.8, 0.7, -3)]) }
+// It lasts a glide and doesn't stall, but its narrow root breaks in a steep turn.
+fn lanky() -> Wing { wing_of([(0, 0.8, 1), (6.4, 1.1, 1), (12.8, 0.7, -3)]) }
 
 // Checks the flight, and returns how the model says that its leg goes.
 fn story(shape: Wing, leg: Leg) -> Text {
@@ -154,20 +155,18 @@ test "each way that a leg can go" {
 
   expect story(notched(), downwind) == "stall gliding, brought_down"
   expect story(wasp(), fair) == "overload gliding, brought_down"
-  expect story(wing_of([(0, 0.15, 0), (3, 0.15, 0)]), fair)
-    == "stall gliding, overload gliding, brought_down"
-  upwind = Leg { ..fair, distance_km: 15, headwind_m_s: 9 }
-  expect story(wing_of([(0, 2.5, 0), (3, 2.5, 0)]), upwind) == "out_of_height"
+  expect story(tiny(), fair) == "stall gliding, overload gliding, brought_down"
+  expect story(barn_door(), upwind) == "out_of_height"
 
-  feeble = Leg { ..tight, thermal_m_s: 1.8 }
-  expect story(wing_of([(0, 2.5, 0), (15, 1.2, -3)]), feeble) == "no_climb"
-  expect story(stubby(), feeble) == "stall circling, no_climb"
+  tight_and_weak = Leg { ..tight, thermal_m_s: 1.8 }
+  expect story(giant(), tight_and_weak) == "no_climb"
+  expect story(stubby(), tight_and_weak) == "stall circling, no_climb"
   expect story(waist(), plain(12, 2, 115)) == "stall circling, brought_down"
-  expect story(slender(), Leg { ..tight, headwind_m_s: 6, thermal_m_s: 5.4 })
+  expect story(lanky(), Leg { ..tight, headwind_m_s: 6, thermal_m_s: 5.4 })
     == "overload circling, brought_down"
   expect story(paddle(), tight) == "stall circling, overload circling, brought_down"
 }
 
 test "a wing that can climb only in the wider circle after its stall stays up" {
-  expect story(stubby(), broad) == "stall circling, flown"
+  expect story(stubby(), wide_thermal) == "stall circling, flown"
 }

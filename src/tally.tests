@@ -2,7 +2,7 @@ import time { Date }
 import ./flight_log { Causes, Ending, Fault, FlownLeg, Stall }
 import ./materials { Materials, handbook }
 import ./pilot
-import ./samples { Sketch, fair, hook, paddle, trainer, wasp, wing_of }
+import ./samples { Sketch, fair, hook, paddle, slender, trainer, wasp, wing_of }
 import ./weather { Leg }
 import ./wing { Part }
 
@@ -94,8 +94,6 @@ fn check_tallies(shapes: [Wing], series: [Trial]) {
     })
   }
 }
-
-fn slender() -> Wing { wing_of([(0, 1.1, 0), (5, 0.85, 0), (10, 0.4, -1)]) }
 
 test "a tally agrees with the logs of its trials" (
   sketch: Sketch,

@@ -39,15 +39,15 @@ test "trials are spread over the outline, and over the range of real batches" {
 }
 
 test "a known figure replaces the trial's, and the rest stays" (known: Known, number: TrialNumber) {
-  plain = Briefing { friday, outline: blustery }.trial(number)
+  drawn = Briefing { friday, outline: blustery }.trial(number)
   Trial { course, batch } = Briefing { friday, outline: blustery, known }.trial(number)
-  expect course == plain.course
-  expect batch.max_lift_percent == (known.max_lift_percent else plain.batch.max_lift_percent)
-  expect batch.skin_drag_percent == (known.skin_drag_percent else plain.batch.skin_drag_percent)
+  expect course == drawn.course
+  expect batch.max_lift_percent == (known.max_lift_percent else drawn.batch.max_lift_percent)
+  expect batch.skin_drag_percent == (known.skin_drag_percent else drawn.batch.skin_drag_percent)
   expect batch.narrow_loss_percent
-    == (known.narrow_loss_percent else plain.batch.narrow_loss_percent)
+    == (known.narrow_loss_percent else drawn.batch.narrow_loss_percent)
   expect batch.spar_strength_percent
-    == (known.spar_strength_percent else plain.batch.spar_strength_percent)
+    == (known.spar_strength_percent else drawn.batch.spar_strength_percent)
 }
 
 // Trials aren't saved, so a release that drew weeks in another order would change them in midweek.
