@@ -2,7 +2,7 @@
 // 2027-03-01, just after 09:00 UTC.
 import json
 import tasks
-import time { Date }
+import time
 import server/access_test { Customer }
 import server/http { Request, SignedIn }
 import server/request_search
@@ -17,7 +17,9 @@ import ./logbook
 import ./materials { Known, Materials }
 import ./pilot
 import ./reports
-import ./samples { broad, hook, hourglass, tiny, trainer, wasp, wing_of }
+import ./samples {
+  broad, first_friday, hook, hourglass, second_friday, tiny, trainer, wasp, wing_of,
+}
 import ./tally
 import ./trials { Briefing }
 import ./tunnel { Kind }
@@ -317,9 +319,6 @@ test "an intern who changes teams leaves the old team's tests behind" {
 fn loaded_dice() -> LoadedDice {
   LoadedDice { bias: Bias.from_name(Env.get("DICE") else "fair") else panic("DICE names a bias") }
 }
-
-const first_friday = Date { year: 2027, month: 3, day: 5 }
-const second_friday = Date { year: 2027, month: 3, day: 12 }
 
 // two_worlds tries every combination of words in a route's inputs, and with more than one input
 // that outgrows the test runner. So it gets the same handlers at paths that leave just the wing to

@@ -1,7 +1,12 @@
-// Wings and weather for the tests. A wing or a leg that two files use belongs here, so that its
-// name means the same in both.
+// Dates, wings and weather for the tests. A wing or a leg that two files use belongs here, so that
+// its name means the same in both.
+import time { Date }
 import ./weather { Gust, Leg, Outline, Outlook, Radius, Updraft }
 import ./wing { Degrees, Distance, Meters, Station, Twist, Width, Wing }
+
+// A test's clock starts on Monday 1 March 2027, so these are its first two flights.
+pub const first_friday = Date { year: 2027, month: 3, day: 5 }
+pub const second_friday = Date { year: 2027, month: 3, day: 12 }
 
 pub fn is_near(actual: F64, expected: F64, tolerance: F64) -> Bool {
   (actual - expected).abs() <= tolerance

@@ -1,6 +1,5 @@
+import ./samples { first_friday, second_friday }
 import ./state { Team }
-
-const friday = Date { year: 2027, month: 3, day: 5 }
 
 type Split = Seconds where 100 <= it <= 100.1
 type TeamId = owls | kites | larks
@@ -15,11 +14,11 @@ test "a replay's standing is what the week would show if that run were saved" (
 ) {
   var state = State {}
   for id in TeamId.all { state.teams.put(id.name, Team { name: id.name }) }
-  for (id, theirs) in field { state.runs.put((friday, id.name), run_of(theirs)) }
-  state.runs.put((Date { ..friday, day: 12 }, "owls"), run_of([100; 8]))
+  for (id, theirs) in field { state.runs.put((first_friday, id.name), run_of(theirs)) }
+  state.runs.put((second_friday, "owls"), run_of([100; 8]))
 
   run = run_of(splits[..each(0, 7, 8)])
-  supposed = had_it_flown(state, friday, team.name, run)
-  state.runs.put((friday, team.name), run)
-  expect of_week(state, friday).get(team.name) == some(supposed)
+  supposed = had_it_flown(state, first_friday, team.name, run)
+  state.runs.put((first_friday, team.name), run)
+  expect of_week(state, first_friday).get(team.name) == some(supposed)
 }

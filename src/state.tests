@@ -1,11 +1,10 @@
 // These tests break each rule in `State.rules` on purpose. The routes never do, so nothing else
 // would notice if a rule were weakened or removed.
 
-import ./samples { hook, trainer }
+import ./samples { first_friday, hook, second_friday, trainer }
 import ./tunnel { Kind }
 
-const friday = Date { year: 2027, month: 3, day: 5 }
-const deadline = friday.start_of_day() + 16h
+const deadline = first_friday.start_of_day() + 16h
 const monday = deadline - 100h
 
 // Returns whether the rules let `user_id` make this edit. Olga is the organizer, Ann is on the
@@ -20,8 +19,8 @@ fn is_allowed(
   before.seats.put("ann", "kites")
   before.seats.put("bo", "owls")
   before.wings.put(("kites", "1"), Private("kites", trainer()))
-  before.weeks.put(friday, Week.draw(deadline))
-  before.accounts.put((friday, "kites"), Private("kites", account_with([:stall], before)))
+  before.weeks.put(first_friday, Week.draw(deadline))
+  before.accounts.put((first_friday, "kites"), Private("kites", account_with([:stall], before)))
   set_up(edit before)
   role = if user_id == "olga" { organizer_role } else { 0 }
   var after = copy before, tx = saved_state.fake_tx(user_id, now, role)
@@ -33,7 +32,7 @@ fn is_allowed(
 fn leave_alone(edit _state: State) {}
 
 fn account_with(kinds: [Kind], state: State) -> Account {
-  current = state.weeks.get(friday) else panic("the week is open")
+  current = state.weeks.get(first_friday) else panic("the week is open")
   var account = Account()
   for kind in kinds { account.buy("", kind, trainer(), current, monday) }
   account
@@ -57,31 +56,30 @@ test "only a team changes its wings" {
   expect not is_allowed("ann", state => state.wings.put(("kites", "2"), Private("owls", trainer())))
 }
 
-fn close(edit state: State) { expect state.weeks.update(friday, row => row.close()) }
+fn close(edit state: State) { expect state.weeks.update(first_friday, row => row.close()) }
 
 test "a week keeps its weather, and closes only at its deadline" {
   expect is_allowed("", state => close(edit state), deadline)
   expect not is_allowed("", state => close(edit state), deadline - 1ms)
-  expect not is_allowed("olga", state => state.weeks.put(friday, Week.draw(deadline)))
-  expect not is_allowed("olga", state => state.weeks.remove(friday), deadline)
+  expect not is_allowed("olga", state => state.weeks.put(first_friday, Week.draw(deadline)))
+  expect not is_allowed("olga", state => state.weeks.remove(first_friday), deadline)
 }
 
 test "a week can't begin closed, or be reopened" {
-  next = Date { ..friday, day: 12 }
   var closed = Week.draw(deadline + 168h)
   closed.close()
-  expect is_allowed("", state => state.weeks.put(next, Week.draw(deadline + 168h)))
-  expect not is_allowed("", state => state.weeks.put(next, closed))
+  expect is_allowed("", state => state.weeks.put(second_friday, Week.draw(deadline + 168h)))
+  expect not is_allowed("", state => state.weeks.put(second_friday, closed))
 
   open = Week.draw(deadline)
-  expect not is_allowed("", state => state.weeks.put(friday, open), deadline, state => {
-    state.weeks.put(friday, open)
+  expect not is_allowed("", state => state.weeks.put(first_friday, open), deadline, state => {
+    state.weeks.put(first_friday, open)
     close(edit state)
   })
 }
 
 fn put_account(edit state: State, kinds: [Kind]) {
-  state.accounts.put((friday, "kites"), Private("kites", account_with(kinds, state)))
+  state.accounts.put((first_friday, "kites"), Private("kites", account_with(kinds, state)))
 }
 
 test "only a team spends its credits" {
@@ -94,7 +92,7 @@ const tuesday_morning = monday + 18h
 test "a test is never removed" {
   now = each(monday, tuesday_morning)
   expect not is_allowed("ann", state => put_account(edit state, []), now)
-  expect not is_allowed("ann", state => state.accounts.remove((friday, "kites")), now)
+  expect not is_allowed("ann", state => state.accounts.remove((first_friday, "kites")), now)
 }
 
 test "a test changes only before it's back" {
@@ -107,7 +105,7 @@ test "a test changes only before it's back" {
 fn finalize(edit state: State, kinds: [Kind] = [:stall]) {
   var account = account_with(kinds, state)
   account.finalize(tuesday_morning)
-  state.accounts.put((friday, "kites"), Private("kites", account))
+  state.accounts.put((first_friday, "kites"), Private("kites", account))
 }
 
 test "a job may make a test final once it's back, and do nothing else to it" {
@@ -137,14 +135,14 @@ test "a test keeps its id and the time that it's due" {
   (id, bought_at) = each(("other", monday), ("", monday - 24h), ("", monday + 24h))
   expect not is_allowed("ann", state => {
     var account = Account()
-    current = state.weeks.get(friday) else panic("the week is open")
+    current = state.weeks.get(first_friday) else panic("the week is open")
     account.buy(id, :stall, trainer(), current, bought_at)
-    state.accounts.put((friday, "kites"), Private("kites", account))
+    state.accounts.put((first_friday, "kites"), Private("kites", account))
   })
 }
 
 fn enter(edit state: State, owner: Str = "kites") {
-  state.entries.put((friday, "kites"), Private(owner, trainer()))
+  state.entries.put((first_friday, "kites"), Private(owner, trainer()))
 }
 
 test "only a team changes its entry, and only before the deadline" {
@@ -157,9 +155,9 @@ test "only a team changes its entry, and only before the deadline" {
 // Closes the week, and saves this wing's flight as that of "kites".
 fn fly(edit state: State, shape: Wing, air: Week? = none) {
   close(edit state)
-  closed = air else state.weeks.get(friday) else panic("the week is there")
-  state.flights.put((friday, "kites"), Private("kites", closed.fly(shape)))
-  state.runs.put((friday, "kites"), Run(closed.fly(shape)))
+  closed = air else state.weeks.get(first_friday) else panic("the week is there")
+  state.flights.put((first_friday, "kites"), Private("kites", closed.fly(shape)))
+  state.runs.put((first_friday, "kites"), Run(closed.fly(shape)))
 }
 
 fn is_allowed_once_entered(make_edit: fn(edit State)) -> Bool {
@@ -176,10 +174,15 @@ test "a flight is its entry's, through its week's air" {
 }
 
 test "a flight never changes" {
-  expect not is_allowed("", state => state.flights.remove((friday, "kites")), deadline, state => {
-    enter(edit state)
-    fly(edit state, trainer())
-  })
+  expect not is_allowed(
+    "",
+    state => state.flights.remove((first_friday, "kites")),
+    deadline,
+    state => {
+      enter(edit state)
+      fly(edit state, trainer())
+    },
+  )
 }
 
 test "a flight isn't replaced, even by its entry's true one" {
@@ -196,6 +199,6 @@ test "a week closes only when every entry has flown" {
 test "the standings have each flight's own times" {
   expect not is_allowed_once_entered(state => {
     fly(edit state, trainer())
-    state.runs.put((friday, "kites"), Run { splits: [1] })
+    state.runs.put((first_friday, "kites"), Run { splits: [1] })
   })
 }

@@ -1,8 +1,9 @@
-import time { Date }
 import ./flight_log { Causes, Ending, Fault, FlownLeg, Stall }
 import ./materials { Materials, handbook }
 import ./pilot
-import ./samples { Sketch, fair, hook, paddle, slender, trainer, wasp, wing_of }
+import ./samples {
+  Sketch, blustery, fair, first_friday, hook, paddle, slender, trainer, wasp, wing_of,
+}
 import ./weather { Leg }
 import ./wing { Part }
 
@@ -104,10 +105,7 @@ test "a tally agrees with the logs of its trials" (
 }
 
 test "so does one of a wing that finishes only some of a week's trials" {
-  briefing = trials.Briefing {
-    friday: Date { year: 2027, month: 3, day: 5 },
-    outline: samples.blustery,
-  }
+  briefing = trials.Briefing { friday: first_friday, outline: blustery }
 
   series = List.filled_by(20, i => briefing.trial(i + 1))
   marginal = wing_of([(0, 1.15, 0), (4, 0.9, 0), (9, 0.4, 0)])

@@ -1,11 +1,9 @@
 import json
-import ./samples { blustery }
-
-const friday = Date { year: 2027, month: 3, day: 5 }
+import ./samples { blustery, first_friday }
 
 fn trials_of(weeks: Int) -> List<Trial> {
   List.filled_by(100 * weeks, i => {
-    date = friday.plus_days(7 * (i / 100)) else panic("it's a date")
+    date = first_friday.plus_days(7 * (i / 100)) else panic("it's a date")
     Briefing { friday: date, outline: blustery }.trial(i % 100 + 1)
   })
 }
@@ -39,8 +37,9 @@ test "trials are spread over the outline, and over the range of real batches" {
 }
 
 test "a known figure replaces the trial's, and the rest stays" (known: Known, number: TrialNumber) {
-  drawn = Briefing { friday, outline: blustery }.trial(number)
-  Trial { course, batch } = Briefing { friday, outline: blustery, known }.trial(number)
+  drawn = Briefing { friday: first_friday, outline: blustery }.trial(number)
+  Trial { course, batch } =
+    Briefing { friday: first_friday, outline: blustery, known }.trial(number)
   expect course == drawn.course
   expect batch.max_lift_percent == (known.max_lift_percent else drawn.batch.max_lift_percent)
   expect batch.skin_drag_percent == (known.skin_drag_percent else drawn.batch.skin_drag_percent)
@@ -52,7 +51,7 @@ test "a known figure replaces the trial's, and the rest stays" (known: Known, nu
 
 // Trials aren't saved, so a release that drew weeks in another order would change them in midweek.
 test "a trial is the same from one release to the next" {
-  trial = Briefing { friday, outline: blustery }.trial(100)
+  trial = Briefing { friday: first_friday, outline: blustery }.trial(100)
   expect trial.course[7] == Leg {
     distance_km: 12.5,
     headwind_m_s: -2.7,

@@ -1,10 +1,9 @@
-import time { Date }
-import ./samples { hook, trainer }
+import ./samples { first_friday, hook, trainer }
 
-const friday = Date { year: 2027, month: 3, day: 5 }.start_of_day()
+const start_of_friday = first_friday.start_of_day()
 
 test "credits follow the price list" (kinds: List<Kind>) {
-  current = Week.draw(friday + 16h)
+  current = Week.draw(start_of_friday + 16h)
   var account = Account(), left = 5
   for kind in kinds.first_items(8) {
     price = match kind {
@@ -14,9 +13,9 @@ test "credits follow the price list" (kinds: List<Kind>) {
     }
 
     if price > left {
-      expect account.buy("", kind, trainer(), current, friday - 50h) fails :too_few_credits
+      expect account.buy("", kind, trainer(), current, start_of_friday - 50h) fails :too_few_credits
     } else {
-      account.buy("", kind, trainer(), current, friday - 50h)
+      account.buy("", kind, trainer(), current, start_of_friday - 50h)
       left -= price
     }
 
@@ -25,16 +24,22 @@ test "credits follow the price list" (kinds: List<Kind>) {
 }
 
 test "Thursday's tests come back on Friday at 06:00, and Friday's would be too late" {
-  current = Week.draw(friday + 16h)
+  current = Week.draw(start_of_friday + 16h)
   var account = Account()
-  account.buy("", :drag, trainer(), current, friday - each(24h, 1ms))
-  expect account.tests[0].report_at(friday + 6h - 1ms) is none
-  expect account.tests[0].report_at(friday + 6h) is some(:drag(_))
-  expect account.buy("", :drag, trainer(), current, friday + each(0s, 16h, 999h)) fails :too_late
+  account.buy("", :drag, trainer(), current, start_of_friday - each(24h, 1ms))
+  expect account.tests[0].report_at(start_of_friday + 6h - 1ms) is none
+  expect account.tests[0].report_at(start_of_friday + 6h) is some(:drag(_))
+  expect account.buy(
+    "",
+    :drag,
+    trainer(),
+    current,
+    start_of_friday + each(0s, 16h, 999h),
+  ) fails :too_late
 }
 
 test "each test gives its own figures of the batch, from 06:00 the next day" {
-  current = Week.draw(friday + 16h)
+  current = Week.draw(start_of_friday + 16h)
   real = current.measure()
   (kind, expected) = each(
     (Kind.drag, Known { skin_drag_percent: real.skin_drag_percent }),
@@ -49,35 +54,35 @@ test "each test gives its own figures of the batch, from 06:00 the next day" {
   )
 
   var account = Account()
-  account.buy("", kind, trainer(), current, friday - 30h)
-  account.buy("", :drag, trainer(), current, friday - 1h)
-  expect account.known_at(current, friday - 18h - 1ms) == Known {}
-  expect account.known_at(current, friday - 18h) == expected
-  expect account.known_at(current, friday + 6h)
+  account.buy("", kind, trainer(), current, start_of_friday - 30h)
+  account.buy("", :drag, trainer(), current, start_of_friday - 1h)
+  expect account.known_at(current, start_of_friday - 18h - 1ms) == Known {}
+  expect account.known_at(current, start_of_friday - 18h) == expected
+  expect account.known_at(current, start_of_friday + 6h)
     == Known { ..expected, skin_drag_percent: real.skin_drag_percent }
 }
 
 test "a test can be corrected until it's back, and then only to what it already is" {
-  current = Week.draw(friday + 16h)
+  current = Week.draw(start_of_friday + 16h)
   (kind, shape) = each((Kind.drag, trainer()), (Kind.load, trainer()), (Kind.stall, hook()))
   var account = Account()
-  account.buy("", :stall, trainer(), current, friday - 1h)
+  account.buy("", :stall, trainer(), current, start_of_friday - 1h)
   bought = copy account
 
-  back = friday + each(6h, 16h - 1ms)
+  back = start_of_friday + each(6h, 16h - 1ms)
   expect account.correct(0, kind, shape, current, back) fails :already_back
   account.correct(0, :stall, trainer(), current, back)
   expect account == bought
 
-  account.correct(0, kind, shape, current, friday + 6h - 1ms)
+  account.correct(0, kind, shape, current, start_of_friday + 6h - 1ms)
   expect account.tests[0].kind == kind and account.tests[0].shape == shape
 }
 
 type Place = Int where 0 <= it <= 4
-type Hours = Int where 0 <= it <= 9
+type ShortWait = Int where 0 <= it <= 9
 
 // After a wait, it corrects the test at this place if there is one, and otherwise buys a test.
-data Step { wait: Hours, at: Place, kind: Kind, is_hook: Bool }
+data Step { wait: ShortWait, at: Place, kind: Kind, is_hook: Bool }
 
 data Order { at: Moment, kind: Kind, shape: Wing }
 
@@ -93,8 +98,8 @@ fn account_after(orders: [Order], current: Week) -> Account {
 test "corrections leave what those orders would have, and every result that was shown" (
   steps: [Step; 8],
 ) {
-  current = Week.draw(friday + 16h)
-  var account = Account(), orders = List<Order>(), now = friday - 80h
+  current = Week.draw(start_of_friday + 16h)
+  var account = Account(), orders = List<Order>(), now = start_of_friday - 80h
   for Step { wait, at, kind, is_hook } in steps {
     now += 1h * wait
     shape = if is_hook { hook() } else { trainer() }
