@@ -2,11 +2,10 @@
 // 2027-03-01, just after 09:00 UTC.
 import json
 import tasks
-import time
 import server/access_test { Customer }
 import server/http { Request, SignedIn }
 import server/request_search
-import server/scenarios { Reply, TestClient, anonymous, as_user, day, kill, start, wait }
+import server/scenarios { Reply, TestClient, anonymous, day, kill, start, wait }
 import server/two_worlds
 import server/verbs { Verbs }
 import ./calendar
@@ -17,89 +16,24 @@ import ./logbook
 import ./materials { Known, Materials }
 import ./pilot
 import ./reports
-import ./samples {
-  broad, first_friday, hook, hourglass, second_friday, tiny, trainer, wasp, wing_of,
-}
+import ./samples { first_friday, hook, second_friday, tiny, trainer, wasp, wing_of }
 import ./tally
 import ./trials { Briefing }
 import ./tunnel { Kind }
-import ./weather { Leg, Outline }
+import ./weather { Outline }
 import ./wing { Wing }
+import ./scenes/steps {
+  Hangar, add_team, add_teammate, analyze, batch_of, bodies, busy_team, buy, clock_time, correct,
+  course_of, credits, enter, fill_league, get_trial, has_true_log, is_refusal, known_of, log_in,
+  new_hangar, new_team, next_week, order_json, page_of, practice_with, replay, save_wing, seat,
+  sign_up, team_flying, team_of, this_week, wait_until,
+}
 
 with scenarios
-
-const this_week: Str = "/weeks/2027-03-05"
-const next_week: Str = "/weeks/2027-03-12"
-
-fn clock_time() -> Moment { Moment.from_ms(scenarios.checkpoint().at) }
-
-fn wait_until(utc: Str) {
-  wait((time.parse("{utc}Z") else panic("that's a time")) - clock_time())
-}
 
 const organizer_settings: List<Str> = ["ORGANIZER_NAME=olga", "ORGANIZER_PASSWORD=olga password"]
 
 fn with_server(scene: fn()) { scenarios.run(main, settings: organizer_settings, scene) }
-
-fn sign_up(name: Str) -> TestClient {
-  as_user(name).with_login(anonymous().post("/join", "name={name}&password={name}+password", :form))
-}
-
-fn log_in(name: Str) -> TestClient {
-  as_user(name)
-    .with_login(anonymous().post("/login", "name={name}&password={name}+password", :form))
-}
-
-fn add_team(organizer: TestClient, name: Str) -> Reply {
-  organizer.post("/teams", json.object().put("name", name).finish())
-}
-
-// Signs up an intern, and puts them on a new team with the same name.
-fn new_team(name: Str) -> TestClient {
-  (olga, intern) = (log_in("olga"), sign_up(name))
-  team = add_team(olga, name).text_at("id")
-  expect olga.put("/teams/{team}/members/{name}", "").status() == 204
-  intern
-}
-
-// Signs up an intern, and puts them on the same team as `intern`.
-fn add_teammate(intern: TestClient, name: Str) -> TestClient {
-  (teammate, team) = (sign_up(name), intern.get("/team").text_at("id"))
-  expect log_in("olga").put("/teams/{team}/members/{name}", "").status() == 204
-  teammate
-}
-
-fn buy(intern: TestClient, wing_id: Str, kind: Str, week_path: Str = this_week) -> Reply {
-  intern.post("{week_path}/tests", json.object().put("wing_id", wing_id).put("kind", kind).finish())
-}
-
-fn correct(
-  intern: TestClient,
-  test_id: Str,
-  wing_id: Str,
-  kind: Str,
-  week_path: Str = this_week,
-) -> Reply {
-  order = json.object().put("wing_id", wing_id).put("kind", kind).finish()
-  intern.put("{week_path}/tests/{test_id}", order)
-}
-
-fn credits(intern: TestClient) -> Int { intern.get("{this_week}/tests").int_at("credits_left") }
-
-// Returns the wing's id.
-fn save_wing(intern: TestClient, design: Wing) -> Text {
-  intern.post("/wings", json.encode(design)).text_at("id")
-}
-
-fn enter(intern: TestClient, wing_id: Str, week_path: Str = this_week) -> Reply {
-  intern.put("{week_path}/entry", json.object().put("wing_id", wing_id).finish())
-}
-
-fn team_flying(name: Str, design: Wing) -> TestClient {
-  intern = new_team(name)
-  expect enter(intern, save_wing(intern, design)).status() == 200
-  intern
-}
 
 test "only an organizer makes teams, and no two have the same name" {
   with_server(() => {
@@ -117,7 +51,7 @@ test "only an organizer makes teams, and no two have the same name" {
 test "an organizer seats, moves and removes an intern" {
   with_server(() => {
     (olga, ann, bo) = (log_in("olga"), new_team("ann"), sign_up("bo"))
-    (anns, owls) = (ann.get("/team").text_at("id"), add_team(olga, "Owls").text_at("id"))
+    (anns, owls) = (team_of(ann), add_team(olga, "Owls").text_at("id"))
     expect bo.get("/team").status() == 403
     expect bo.put("/teams/{anns}/members/bo", "").status() == 403
     expect olga.put("/teams/{anns}/members/nobody", "").status() == 404
@@ -155,10 +89,10 @@ fn check_seating(names: [Text]) {
     joined = join_as(name)
     if joined.status() is 400 | 409 { continue }
 
-    (intern, seat) =
+    (intern, path) =
       (anonymous().with_login(joined), "/teams/{team}/members/{name.percent_encode()}")
-    expect olga.put(seat, "").status() == 204 and intern.get("/team").text_at("id") == team
-    expect olga.delete(seat).status() == 204 and intern.get("/team").status() == 403
+    expect olga.put(path, "").status() == 204 and team_of(intern) == team
+    expect olga.delete(path).status() == 204 and intern.get("/team").status() == 403
   }
 }
 
@@ -193,7 +127,7 @@ test "a wing gets the same analysis as a draft and once it's saved" {
     ann = new_team("ann")
     saved = ann.get("/wings/{save_wing(ann, trainer())}/analysis")
     expect saved.json_at("span_m") == "16.00" and saved.int_at("lift_spread.size") == 48
-    expect ann.post("/analysis", json.encode(trainer())).body == saved.body
+    expect analyze(ann, trainer()).body == saved.body
   })
 }
 
@@ -251,16 +185,16 @@ test "a result has the figures of that wing in the week's batch, and not the han
     load = json.decode<reports.LoadReport>(bos.json_at("tests.0.result.load"))
 
     wait_until("2027-03-05T16:00:10")
-    batch = json.decode<Materials>(ann.get(this_week).json_at("materials"))
+    batch = batch_of(ann.get(this_week))
     expect drag == reports.drag_report(Glider(trainer(), batch))
     expect stall == reports.stall_report(Glider(hook(), batch))
     expect load == reports.load_report(Glider(wasp(), batch))
     expect ann.get("{this_week}/tests").body == anns.body
 
     // The free analysis stays with the handbook.
-    expect ann.post("/analysis", json.encode(trainer())).json_at("drag") != json.encode(drag)
-    expect ann.post("/analysis", json.encode(hook())).json_at("stall") != json.encode(stall)
-    expect ann.post("/analysis", json.encode(wasp())).json_at("load") != json.encode(load)
+    expect analyze(ann, trainer()).json_at("drag") != json.encode(drag)
+    expect analyze(ann, hook()).json_at("stall") != json.encode(stall)
+    expect analyze(ann, wasp()).json_at("load") != json.encode(load)
   })
 }
 
@@ -310,7 +244,7 @@ test "an intern who changes teams leaves the old team's tests behind" {
     (ann, bo) = (new_team("ann"), new_team("bo"))
     (keyed, id) = (ann.with_header("idempotency-key", "a"), save_wing(ann, trainer("Secret")))
     expect buy(keyed, id, "stall").contains("Secret")
-    _ = log_in("olga").put("/teams/{bo.get("/team").text_at("id")}/members/ann", "")
+    seat(log_in("olga"), team_of(bo), "ann")
     expect ann.get("{this_week}/tests").int_at("tests.size") == 0
     expect not buy(keyed, id, "stall").contains("Secret")
   })
@@ -393,14 +327,6 @@ const costly_writes: List<Str> = [
   "PUT /weeks/:friday/tests/:id",
 ]
 
-// A team that has used every route of its own, so that the search knows a request for each.
-fn busy_team(name: Str) -> TestClient {
-  intern = new_team(name)
-  id = save_wing(intern, trainer())
-  expect enter(intern, id).status() == 200 and buy(intern, id, "drag").status() == 201
-  intern
-}
-
 test "no outsider can tell that a team has a wing, an entry or a result" {
   set_time_limit(5m)
   two_worlds.run(with_short_paths, except: costly_writes, worlds => {
@@ -419,7 +345,7 @@ test "no outsider can tell that a team has a wing, an entry or a result" {
     _ = enter(bo, saved.text_at("id"))
     _ = buy(bo, saved.text_at("id"), "load")
     _ = save_wing(bo, hook())
-    for outsider in [bo, olga, anonymous()] { _ = outsider.post("/analysis", json.encode(hook())) }
+    for outsider in [bo, olga, anonymous()] { _ = analyze(outsider, hook()) }
   })
 }
 
@@ -444,7 +370,7 @@ test "no outsider can tell that a test was corrected, even by trying to correct 
       wait(day, jumps: 4)
     }
 
-    for outsider in [bo, olga, anonymous()] { _ = outsider.post("/analysis", json.encode(hook())) }
+    for outsider in [bo, olga, anonymous()] { _ = analyze(outsider, hook()) }
   })
 }
 
@@ -463,7 +389,7 @@ test "no outsider can tell which wing a team flew, or what its log says" {
     wait_until("2027-03-05T16:00:10")
     expect ann.get("{this_week}/log").int_at("standing.legs_flown") == 0
     expect enter(bo, save_wing(bo, wasp()), next_week).status() == 200
-    for outsider in [bo, olga, anonymous()] { _ = outsider.post("/analysis", json.encode(wasp())) }
+    for outsider in [bo, olga, anonymous()] { _ = analyze(outsider, wasp()) }
   })
 }
 
@@ -497,7 +423,7 @@ test "nobody can tell a week's exact weather or materials before its deadline" {
     for design in [wasp(), hook()] { _ = enter(ann, save_wing(ann, design), next_week) }
     wait_until("2027-03-12T15:00:00")
     _ = buy(ann, save_wing(ann, trainer()), "load", next_week)
-    for outsider in [ann, olga, anonymous()] { _ = outsider.post("/analysis", json.encode(hook())) }
+    for outsider in [ann, olga, anonymous()] { _ = analyze(outsider, hook()) }
   })
 }
 
@@ -521,7 +447,7 @@ test "a team can tell nothing of a result before it's due" {
       expect correct(bo, pending, frail, kind, next_week).status() == 200
     }
 
-    for intern in [ann, bo] { _ = intern.post("/analysis", json.encode(hook())) }
+    for intern in [ann, bo] { _ = analyze(intern, hook()) }
   })
 }
 
@@ -545,15 +471,6 @@ test "an entry can be replaced or withdrawn until the deadline" {
     scenarios.move_clock(-48h)
     expect enter(ann, first).status() == 409 and buy(ann, first, "drag").status() == 409
   })
-}
-
-// Flies the wing again, through the course and with the materials that the week has revealed.
-fn has_true_log(intern: TestClient, design: Wing) -> Bool {
-  flown = intern.get(this_week)
-  batch = json.decode<Materials>(flown.json_at("materials"))
-  course = json.decode<List<Leg>>(flown.json_at("course"))
-  logged = json.decode<logbook.Page>(intern.get("{this_week}/log").body)
-  logged == logbook.write_up(pilot.fly(design, batch, course))
 }
 
 test "on Friday every entry flies through the course that's revealed" {
@@ -707,41 +624,8 @@ fn with_moderate_weather(scene: fn()) {
   scenarios.run(main_with_dice, settings: organizer_settings + ["DICE=moderate"], scene)
 }
 
-// A team, and the ids of its wings.
-data Hangar { intern: TestClient, trainer: Text, broad: Text, hourglass: Text }
-
-fn new_hangar(name: Str) -> Hangar {
-  intern = new_team(name)
-  Hangar {
-    intern,
-    trainer: save_wing(intern, trainer()),
-    broad: save_wing(intern, broad()),
-    hourglass: save_wing(intern, hourglass()),
-  }
-}
-
-fn get_trial(intern: TestClient, wing_id: Str, number: Int, week_path: Str = this_week) -> Reply {
-  intern.get("{week_path}/practice/{wing_id}/{number}")
-}
-
-fn practice_with(intern: TestClient, wing_ids: [Text], week_path: Str = this_week) -> Reply {
-  intern.post("{week_path}/practice", json.object().put("wing_ids", wing_ids).finish())
-}
-
-fn Hangar.practice(self, week_path: Str = this_week) -> Reply {
-  practice_with(@intern, [@trainer], week_path)
-}
-
 fn Hangar.trainer_trials(self) -> List<Reply> {
   List.filled_by(100, i => get_trial(@intern, @trainer, i + 1))
-}
-
-fn page_of(reply: Reply) -> logbook.Page { json.decode<logbook.Page>(reply.body) }
-
-fn bodies(replies: [Reply]) -> List<Text> { replies.map(reply => reply.body) }
-
-fn is_refusal(reply: Reply, status: Int, code: Str) -> Bool {
-  reply.status() == status and reply.text_at("error") == code
 }
 
 test "practice tallies each wing, in the order asked, and costs nothing" {
@@ -801,7 +685,7 @@ test "a trial is a flight within the outline, and is the same for every team aft
     outline = json.decode<Outline>(kites.intern.get(this_week).json_at("outline"))
     trials = kites.trainer_trials()
     for trial in trials {
-      course = json.decode<List<Leg>>(trial.json_at("course"))
+      course = course_of(trial)
       expect course.size == 8 and course.all(leg => outline.covers(leg))
       expect page_of(trial) == logbook.write_up(pilot.fly(trainer(), batch_of(trial), course))
       expect not trial.contains("standing")
@@ -817,8 +701,6 @@ test "a trial is a flight within the outline, and is the same for every team aft
     expect bodies(owls.trainer_trials()) == bodies(trials)
   })
 }
-
-fn batch_of(reply: Reply) -> Materials { json.decode<Materials>(reply.json_at("materials")) }
 
 test "once a load test is back, that team's trials have the real strength" {
   set_time_limit(2m)
@@ -861,7 +743,7 @@ test "a stall test and a drag test give three figures, and leave the strength to
 
     wait_until("2027-03-05T16:00:10")
     real = batch_of(owls.intern.get(this_week))
-    expect json.decode<Known>(practiced.json_at("known")) == Known {
+    expect known_of(practiced) == Known {
       max_lift_percent: real.max_lift_percent,
       skin_drag_percent: real.skin_drag_percent,
       narrow_loss_percent: real.narrow_loss_percent,
@@ -917,10 +799,6 @@ test "a trial is refused for an unknown week, number or wing, with no team, or f
     scenarios.move_clock(-48h)
     expect is_refusal(get_trial(ann, id, 1), 409, "too_late")
   })
-}
-
-fn replay(intern: TestClient, wing_id: Str, week_path: Str = this_week) -> Reply {
-  intern.get("{week_path}/replay/{wing_id}")
 }
 
 fn place_and_points(reply: Reply) -> (Int, Int) {
@@ -1064,16 +942,6 @@ test "practice follows from the date, the outline and the team's own results alo
   })
 }
 
-// Buys a test of Trainer, and returns its id.
-fn Hangar.order(self, kind: Str) -> Text { buy(@intern, @trainer, kind).text_at("test.id") }
-
-fn Hangar.tests(self) -> Reply { @intern.get("{this_week}/tests") }
-
-fn Hangar.kinds(self) -> List<Text> {
-  listed = @tests()
-  List.filled_by(listed.int_at("tests.size"), i => listed.text_at("tests.{i}.kind"))
-}
-
 test "a corrected test is as if it had been ordered that way" {
   with_server(() => {
     (kites, owls) = (new_hangar("kites"), new_hangar("owls"))
@@ -1092,7 +960,7 @@ test "a corrected test is as if it had been ordered that way" {
 
     wait_until("2027-03-02T06:00:00")
     expect kites.tests().json_at("tests.0.result") == owls.tests().json_at("tests.0.result")
-    known = json.decode<Known>(kites.practice().json_at("known"))
+    known = known_of(kites.practice())
     expect known.spar_strength_percent is some(real)
       and known == Known { spar_strength_percent: real }
     expect kites.practice().json_at("known") == owls.practice().json_at("known")
@@ -1271,11 +1139,10 @@ test "a full league's results are all final within a minute, even on a slow disk
   set_time_limit(5m)
   with_server(() => {
     (olga, ann) = (log_in("olga"), sign_up("ann"))
-    booked = List.filled_by(500, i => {
-      seat = "/teams/{add_team(olga, "{i}").text_at("id")}/members/ann"
-      _ = olga.put(seat, "")
+    var booked = List<(Text, Text, Text)>()
+    fill_league(olga, "ann", team => {
       id = save_wing(ann, trainer())
-      (seat, id, buy(ann, id, "stall").text_at("test.id"))
+      booked.push((team, id, buy(ann, id, "stall").text_at("test.id")))
     })
 
     wait_until("2027-03-02T05:59:59")
@@ -1283,8 +1150,8 @@ test "a full league's results are all final within a minute, even on a slow disk
     wait(61s)
     scenarios.move_clock(-1h)
     scenarios.set_disk_fault(:ok)
-    for (seat, wing_id, test_id) in booked {
-      _ = olga.put(seat, "")
+    for (team, wing_id, test_id) in booked {
+      seat(olga, team, "ann")
       expect is_refusal(correct(ann, test_id, wing_id, "drag"), 409, "already_back")
     }
   })
@@ -1418,7 +1285,7 @@ test "an intern who has moved and repeats a purchase days later sees nothing, an
     (amy, id) = (add_teammate(ann, "amy"), save_wing(ann, trainer("Secret")))
     keyed = amy.with_header("idempotency-key", "k1")
     expect buy(keyed, id, "stall").contains("Secret")
-    _ = log_in("olga").put("/teams/{bo.get("/team").text_at("id")}/members/amy", "")
+    seat(log_in("olga"), team_of(bo), "amy")
     for when in ["03-03T09:00", "03-09T09:01"] {
       wait_until("2027-{when}:00")
       again = buy(keyed, id, "stall")
@@ -1473,7 +1340,7 @@ test "for eight days, any repeat gets its first reply and changes nothing" (
       }
 
       keyed = kites.intern.with_header("idempotency-key", "{i}")
-      body = json.object().put("wing_id", kites.trainer).put("kind", order.kind.name).finish()
+      body = order_json(kites.trainer, order.kind.name)
       request = if order.is_correction {
         keyed.new_request("PUT", "{this_week}/tests/{id}", body)
       } else {
@@ -1494,10 +1361,7 @@ test "a full league flies on one Friday" {
   set_time_limit(5m)
   with_server(() => {
     (olga, ann) = (log_in("olga"), sign_up("ann"))
-    for i in 0..500 {
-      _ = olga.put("/teams/{add_team(olga, "{i}").text_at("id")}/members/ann", "")
-      expect enter(ann, save_wing(ann, trainer())).status() == 200
-    }
+    fill_league(olga, "ann", _ => { expect enter(ann, save_wing(ann, trainer())).status() == 200 })
 
     // They all flew the same wing, so they all tie.
     wait_until("2027-03-05T16:00:10")
@@ -1553,9 +1417,9 @@ fn open_week(intern: TestClient) -> Text {
 // Creates one team. The tests that use this find each route by themselves.
 fn set_up_customer(name: Str) -> Customer {
   (olga, intern, spare) = (log_in("olga"), new_team(name), sign_up("{name}2"))
-  seat = "/teams/{intern.get("/team").text_at("id")}/members/{name}2"
-  _ = olga.put(seat, "")
-  _ = intern.post("/analysis", json.encode(trainer()))
+  team = team_of(intern)
+  seat(olga, team, "{name}2")
+  _ = analyze(intern, trainer())
   id = save_wing(intern, trainer("{name}'s wing"))
 
   // One week is flown, and the next is left open.
@@ -1580,7 +1444,7 @@ fn set_up_customer(name: Str) -> Customer {
     people: [intern],
     staff: [olga],
     staff_only: ["/teams/*"],
-    leavers: [(spare, olga.new_request("DELETE", seat, ""))],
+    leavers: [(spare, olga.new_request("DELETE", "/teams/{team}/members/{name}2", ""))],
   }
 }
 
