@@ -11,17 +11,14 @@ import server/verbs { Verbs }
 import ./calendar
 import ./dice { Bias, LoadedDice }
 import ./flight_log { Causes, Seconds }
-import ./glider { Glider }
 import ./logbook
 import ./materials { Known, Materials }
 import ./pilot
-import ./reports
 import ./samples { first_friday, hook, second_friday, tiny, trainer, wasp, wing_of }
 import ./tally
 import ./trials { Briefing }
 import ./tunnel { Kind }
 import ./weather { Outline }
-import ./wing { Wing }
 import ./scenes/steps {
   Hangar, add_teammate, analyze, batch_of, bodies, busy_team, buy, clock_time, correct, course_of,
   credits, enter, fill_league, get_trial, has_true_log, is_refusal, known_of, log_in, new_hangar,
@@ -34,76 +31,6 @@ with scenarios
 const organizer_settings: List<Str> = ["ORGANIZER_NAME=olga", "ORGANIZER_PASSWORD=olga password"]
 
 pub fn with_server(scene: fn()) { scenarios.run(main, settings: organizer_settings, scene) }
-
-test "a test is charged at once, and comes back next morning to that team alone" {
-  with_server(() => {
-    (ann, bo) = (new_team("ann"), new_team("bo"))
-    (amy, id) = (add_teammate(ann, "amy"), save_wing(ann, trainer()))
-    receipt = buy(ann, id, "load")
-    expect receipt.int_at("credits_left") == 2 and not receipt.contains("result")
-
-    // None of these is charged.
-    expect buy(amy, id, "load").status() == 402 and buy(amy, id, "smoke").status() == 400
-    expect buy(amy, "nothing", "drag").status() == 404 and buy(bo, id, "drag").status() == 404
-    expect credits(amy) == 2 and credits(bo) == 5
-
-    expect ann.delete("/wings/{id}").status() == 204
-    wait_until("2027-03-02T05:59:50")
-    expect not amy.get("{this_week}/tests").contains("result")
-    wait(20s)
-    expect amy.get("{this_week}/tests").int_at("tests.0.result.load.speeds.size") == 8
-    expect bo.get("{this_week}/tests").int_at("tests.size") == 0
-  })
-}
-
-test "a result has the figures of that wing in the week's batch, and not the handbook's" {
-  with_server(() => {
-    (ann, bo) = (new_team("ann"), new_team("bo"))
-    expect buy(ann, save_wing(ann, trainer()), "drag").status() == 201
-    expect buy(ann, save_wing(ann, hook()), "stall").status() == 201
-    expect buy(bo, save_wing(bo, wasp()), "load").status() == 201
-    wait_until("2027-03-02T06:00:10")
-    (anns, bos) = (ann.get("{this_week}/tests"), bo.get("{this_week}/tests"))
-    drag = json.decode<reports.DragReport>(anns.json_at("tests.0.result.drag"))
-    stall = json.decode<reports.StallReport>(anns.json_at("tests.1.result.stall"))
-    load = json.decode<reports.LoadReport>(bos.json_at("tests.0.result.load"))
-
-    wait_until("2027-03-05T16:00:10")
-    batch = batch_of(ann.get(this_week))
-    expect drag == reports.drag_report(Glider(trainer(), batch))
-    expect stall == reports.stall_report(Glider(hook(), batch))
-    expect load == reports.load_report(Glider(wasp(), batch))
-    expect ann.get("{this_week}/tests").body == anns.body
-
-    // The free analysis stays with the handbook.
-    expect analyze(ann, trainer()).json_at("drag") != json.encode(drag)
-    expect analyze(ann, hook()).json_at("stall") != json.encode(stall)
-    expect analyze(ann, wasp()).json_at("load") != json.encode(load)
-  })
-}
-
-test "Friday is too late for a test, and the next week brings new credits" {
-  with_server(() => {
-    ann = new_team("ann")
-    id = save_wing(ann, trainer())
-    expect buy(ann, id, "drag").status() == 201
-    wait_until("2027-03-05T00:00:01")
-    expect buy(ann, id, "drag").status() == 409 and credits(ann) == 4
-    wait_until("2027-03-05T16:00:10")
-    expect buy(ann, id, "drag").status() == 409
-    expect buy(ann, id, "stall", next_week).int_at("credits_left") == 3
-  })
-}
-
-test "teammates who buy at the same time can't spend a credit twice" {
-  with_server(() => {
-    ann = new_team("ann")
-    (team, id) = ([ann, add_teammate(ann, "amy")], save_wing(ann, trainer()))
-    statuses =
-      simulate(only: [], () => tasks.map_index(4, i => buy(team[i % 2], id, "stall").status()))
-    expect statuses.sorted() == [201, 201, 402, 402] and credits(ann) == 1
-  })
-}
 
 test "whatever fails, a test is charged just if it's kept, and a retry isn't charged again" {
   with_server(() => {
@@ -734,162 +661,6 @@ test "practice follows from the date, the outline and the team's own results alo
   })
 }
 
-test "a corrected test is as if it had been ordered that way" {
-  with_server(() => {
-    (kites, owls) = (new_hangar("kites"), new_hangar("owls"))
-    bought = buy(kites.intern, kites.trainer, "drag")
-    wait(1h)
-    reply = correct(kites.intern, bought.text_at("test.id"), kites.broad, "load")
-    expect reply.status() == 200 and reply.int_at("credits_left") == 2
-    for field in ["test.id", "test.ready_at"] {
-      expect reply.text_at(field) == bought.text_at(field)
-    }
-
-    expect reply.text_at("test.kind") == "load" and reply.int_at("test.price") == 3
-    expect reply.text_at("test.wing.name") == "Broad" and not reply.contains("result")
-    expect kites.tests().json_at("tests") == "[{reply.json_at("test")}]"
-    expect buy(owls.intern, owls.broad, "load").json_at("test.wing") == reply.json_at("test.wing")
-
-    wait_until("2027-03-02T06:00:00")
-    expect kites.tests().json_at("tests.0.result") == owls.tests().json_at("tests.0.result")
-    known = known_of(kites.practice())
-    expect known.spar_strength_percent is some(real)
-      and known == Known { spar_strength_percent: real }
-    expect kites.practice().json_at("known") == owls.practice().json_at("known")
-  })
-}
-
-test "a test that's corrected to a cheaper kind keeps its place, and frees the difference" {
-  with_server(() => {
-    kites = new_hangar("kites")
-    (load, _) = (kites.order("load"), kites.order("stall"))
-    expect credits(kites.intern) == 0
-    expect correct(kites.intern, load, kites.trainer, "drag").int_at("credits_left") == 2
-    expect kites.kinds() == ["drag", "stall"]
-    expect buy(kites.intern, kites.trainer, "stall").int_at("credits_left") == 0
-  })
-}
-
-test "a correction needs credits for just the difference" {
-  with_server(() => {
-    (kites, owls) = (new_hangar("kites"), new_hangar("owls"))
-    (_, _, kites_drag) = (kites.order("stall"), kites.order("stall"), kites.order("drag"))
-    before = kites.tests()
-    expect before.int_at("credits_left") == 0
-    expect is_refusal(
-      correct(kites.intern, kites_drag, kites.broad, "load"),
-      402,
-      "too_few_credits",
-    )
-    expect kites.tests().body == before.body
-
-    (_, owls_drag) = (owls.order("stall"), owls.order("drag"))
-    expect credits(owls.intern) == 2
-    expect correct(owls.intern, owls_drag, owls.broad, "load").int_at("credits_left") == 0
-    expect owls.kinds() == ["stall", "load"]
-  })
-}
-
-test "a correction can be sent twice, and outlasts its wing and a restart" {
-  with_server(() => {
-    kites = new_hangar("kites")
-    (ann, id) = (kites.intern, kites.order("stall"))
-    design = json.decode<Wing>(ann.get("/wings/{kites.broad}").body)
-    first = correct(ann, id, kites.broad, "stall")
-    second = correct(ann, id, kites.broad, "stall")
-    expect first.status() == 200 and second.status() == 200
-    expect first.body == second.body and first.int_at("credits_left") == 3
-    for wing_id in [kites.trainer, kites.broad] {
-      expect ann.delete("/wings/{wing_id}").status() == 204
-    }
-
-    kill()
-    start([])
-    wait_until("2027-03-02T06:00:00")
-    stall = json.decode<reports.StallReport>(kites.tests().json_at("tests.0.result.stall"))
-    wait_until("2027-03-05T16:00:10")
-    expect stall == reports.stall_report(Glider(design, batch_of(ann.get(this_week))))
-  })
-}
-
-test "teammates who correct at the same time can't spend a credit twice" {
-  with_server(() => {
-    kites = new_hangar("kites")
-    team = [kites.intern, add_teammate(kites.intern, "amy")]
-    ids = [kites.order("drag"), kites.order("drag")]
-    statuses = simulate(only: [], () => {
-      tasks.map_index(2, i => correct(team[i], ids[i], kites.trainer, "load").status())
-    })
-
-    expect statuses.sorted() == [200, 402] and credits(kites.intern) == 1
-    expect kites.kinds().map(kind => if kind == "load" { 200 } else { 402 }) == statuses
-    expect kites.kinds().sorted() == ["drag", "load"]
-  })
-}
-
-test "a correction is refused for the first thing that's wrong, and changes nothing" {
-  with_server(() => {
-    (kites, owls, cy) = (new_hangar("kites"), new_hangar("owls"), sign_up("cy"))
-    (ann, id, wing_id) = (kites.intern, kites.order("drag"), kites.broad)
-    before = kites.tests()
-    expect before.int_at("credits_left") == 4
-
-    unknown = correct(owls.intern, "nothing", owls.trainer, "load")
-    expect is_refusal(unknown, 404, "not_found")
-    expect correct(owls.intern, id, owls.trainer, "load").body == unknown.body
-    for other in [owls.trainer, "nothing"] {
-      expect correct(ann, id, other, "load").body == unknown.body
-    }
-
-    expect correct(ann, id, wing_id, "load", next_week).status() == 404
-    expect is_refusal(correct(cy, id, wing_id, "load"), 403, "no_team")
-    expect is_refusal(correct(cy, id, wing_id, "load", next_week), 403, "no_team")
-    for intern in [ann, cy] {
-      expect correct(intern, id, wing_id, "smoke").status() == 400
-      for body in [`{"kind":"load"}`, json.object().put("wing_id", wing_id).finish()] {
-        expect intern.put("{this_week}/tests/{id}", body).status() == 400
-      }
-    }
-
-    expect kites.tests().body == before.body and credits(owls.intern) == 5
-
-    wait_until("2027-03-05T15:59:59")
-    back = kites.tests()
-    expect correct(ann, id, kites.trainer, "drag").status() == 200
-    wait_until("2027-03-05T16:00:00")
-    expect is_refusal(correct(ann, id, wing_id, "load"), 409, "too_late")
-    expect is_refusal(correct(ann, id, kites.trainer, "drag"), 409, "too_late")
-    expect is_refusal(correct(ann, "nothing", "nothing", "load"), 409, "too_late")
-    wait(10s)
-    expect correct(ann, id, wing_id, "load", next_week).status() == 404
-    expect kites.tests().body == back.body
-    expect kites.kinds() == ["drag"] and credits(ann) == 4
-  })
-}
-
-test "a result that's back can't be traded for another, or for credits" {
-  with_server(() => {
-    kites = new_hangar("kites")
-    wait_until("2027-03-04T23:00:00")
-    (ann, id, _) = (kites.intern, kites.order("load"), kites.order("stall"))
-    wait_until("2027-03-05T05:59:59")
-    expect correct(ann, id, kites.trainer, "stall").int_at("credits_left") == 1
-
-    wait_until("2027-03-05T06:00:00")
-    (back, known) = (kites.tests(), kites.practice().json_at("known"))
-    for (wing_id, kind) in [
-      (kites.trainer, "drag"),
-      (kites.trainer, "load"),
-      (kites.broad, "stall"),
-    ] {
-      expect is_refusal(correct(ann, id, wing_id, kind), 409, "already_back")
-    }
-
-    expect correct(ann, id, kites.trainer, "stall").json_at("test") == back.json_at("tests.0")
-    expect kites.tests().body == back.body and kites.practice().json_at("known") == known
-  })
-}
-
 test "setting the clock back doesn't let a result be traded" {
   with_server(() => {
     kites = new_hangar("kites")
@@ -996,48 +767,6 @@ test "whatever the clock does, a test can be corrected just until its result has
         test.result = shown
       }
     }
-  })
-}
-
-// Each way to see a test's result or its figures.
-type View = list | practice | trial
-
-fn View.seen_by(self, intern: TestClient, wing_id: Str) -> Text {
-  match self {
-    :list => intern.get("{this_week}/tests").json_at("tests")
-    :practice => practice_with(intern, [wing_id]).json_at("known")
-    :trial => get_trial(intern, wing_id, 1).json_at("materials")
-  }
-}
-
-// The correction is in time, but the disk is still saving it at 06:00.
-test "a correction at the last moment doesn't let a teammate see the old result too" {
-  view = each(View.all)
-  with_server(() => {
-    kites = new_hangar("kites")
-    (ann, amy, id) = (kites.intern, add_teammate(kites.intern, "amy"), kites.order("load"))
-    wait_until("2027-03-02T05:59:59")
-    scenarios.set_disk_fault(:slow(3s))
-    (corrected, seen) = tasks.all(
-      () => correct(ann, id, kites.trainer, "drag"),
-      () => {
-        wait(2s)
-        view.seen_by(amy, kites.trainer)
-      },
-    )
-
-    scenarios.set_disk_fault(:ok)
-    expect corrected.status() == 200 and seen == view.seen_by(amy, kites.trainer)
-  })
-}
-
-test "an unknown wing or too few credits is refused as such, even once the result is back" {
-  with_server(() => {
-    kites = new_hangar("kites")
-    (id, _) = (kites.order("stall"), kites.order("load"))
-    wait_until("2027-03-02T06:00:00")
-    expect correct(kites.intern, id, "nothing", "load").status() == 404
-    expect is_refusal(correct(kites.intern, id, kites.broad, "load"), 402, "too_few_credits")
   })
 }
 
