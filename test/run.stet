@@ -1,5 +1,5 @@
 // Tries the built server at its largest sizes, with real sockets and files. It runs on any day of
-// the week, so tunnel tests and flights are left to src/main.tests.
+// the week, so tunnel tests and flights are left to src/scenes/.
 import exec
 import json { Json }
 import settings
