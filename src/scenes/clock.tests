@@ -1,10 +1,11 @@
 // A server whose clock is wrong. The league has to go on, and a result has to stay final.
-import server/scenarios { start, wait }
+import server/scenarios { day, start, wait }
 import ../calendar
 import ../main { with_server }
+import ../materials { Known }
 import ../samples { trainer, wasp }
 import ./steps {
-  buy, clock_time, correct, credits, enter, fill_league, has_true_log, is_refusal, log_in,
+  buy, clock_time, correct, credits, enter, fill_league, has_true_log, is_refusal, known_of, log_in,
   new_hangar, new_team, next_week, save_wing, seat, sign_up, team_flying, this_week, wait_until,
 }
 
@@ -59,6 +60,26 @@ test "after the clock has run ahead, the weeks that it skipped open and fly in t
   })
 }
 
+test "a week that opens while the clock is set back flies and counts once it's put right" {
+  with_server(() => {
+    kites = new_hangar("kites")
+    scenarios.move_clock(-7 * day)
+    wait(1m)
+    expect enter(kites.intern, kites.trainer, "/weeks/2027-02-26").status() == 200
+
+    scenarios.move_clock(7 * day)
+    wait(1m)
+    listed = kites.intern.get("/weeks")
+    expect listed.int_at("weeks.size") == 2
+    expect listed.text_at("weeks.0.friday") == "2027-03-05"
+      and listed.json_at("weeks.0.is_flown") == "false"
+    expect listed.text_at("weeks.1.friday") == "2027-02-26"
+      and listed.json_at("weeks.1.is_flown") == "true"
+    league = kites.intern.get("/league")
+    expect league.text_at("teams.0.team") == "kites" and league.int_at("teams.0.flights") == 1
+  })
+}
+
 test "once a wrong clock is put right, every later week opens and flies" (slips: [Slip; 2]) {
   set_time_limit(2m)
   with_server(() => {
@@ -100,6 +121,25 @@ test "setting the clock back doesn't let a result be traded" {
     wait_until("2027-03-02T07:00:00")
     corrected = correct(ann, kites.order("drag"), kites.trainer, "stall")
     expect corrected.status() == 200 and corrected.int_at("credits_left") == 0
+  })
+}
+
+test "while the clock is set back, a final result is hidden, and it's the same afterward" {
+  with_server(() => {
+    kites = new_hangar("kites")
+    (ann, id) = (kites.intern, kites.order("load"))
+    wait_until("2027-03-02T06:01:00")
+    (back, known) = (kites.tests(), known_of(kites.practice()))
+    expect back.contains("result") and known != Known {}
+
+    scenarios.move_clock(-5m)
+    expect not kites.tests().contains("result") and known_of(kites.practice()) == Known {}
+    same = correct(ann, id, kites.trainer, "load")
+    expect same.status() == 200 and not same.contains("result") and same.int_at("credits_left") == 2
+    expect is_refusal(correct(ann, id, kites.broad, "load"), 409, "already_back")
+
+    wait_until("2027-03-02T06:00:00")
+    expect kites.tests().body == back.body and known_of(kites.practice()) == known
   })
 }
 

@@ -211,3 +211,22 @@ test "a correction at the last moment doesn't let a teammate see the old result 
     expect corrected.status() == 200 and seen == view.seen_by(amy, kites.trainer)
   })
 }
+
+test "a correction that's slow to save keeps its own team waiting, and no other" {
+  with_server(() => {
+    (kites, owls) = (new_hangar("kites"), new_hangar("owls"))
+    (amy, id) = (add_teammate(kites.intern, "amy"), kites.order("load"))
+    scenarios.set_disk_fault(:slow(15s))
+    (corrected, (amys, others)) = tasks.all(
+      () => correct(kites.intern, id, kites.trainer, "drag"),
+      () => {
+        wait(1s)
+        tasks.all(() => amy.get("{this_week}/tests"), () => owls.tests())
+      },
+    )
+
+    scenarios.set_disk_fault(:ok)
+    expect is_refusal(amys, 503, "busy") and others.status() == 200 and corrected.status() == 200
+    expect kites.kinds() == ["drag"] and credits(amy) == 4
+  })
+}

@@ -1,12 +1,13 @@
 // A week from its outline to its standings: entering, flying and scoring.
 import json
-import server/scenarios { day, kill, start, wait }
-import ../main { with_server }
-import ../samples { hook, trainer, wasp }
+import server/scenarios { Reply, day, kill, start, wait }
+import ../main { with_moderate_weather, with_server }
+import ../samples { hook, hourglass, trainer, wasp }
 import ../wing { Wing }
 import ./steps {
-  buy, enter, fill_league, has_true_log, log_in, new_team, next_week, replay, save_wing, sign_up,
-  team_flying, this_week, wait_until,
+  buy, correct, enter, fill_league, get_trial, has_true_log, is_refusal, log_in, new_hangar,
+  new_team, next_week, practice_with, replay, save_wing, sign_up, team_flying, this_week,
+  wait_until,
 }
 
 with scenarios
@@ -50,6 +51,32 @@ test "an entry can be replaced or withdrawn until the deadline" {
     // The weather is out now, so setting the clock back mustn't reopen the week.
     scenarios.move_clock(-48h)
     expect enter(ann, first).status() == 409 and buy(ann, first, "drag").status() == 409
+  })
+}
+
+fn is_too_late(reply: Reply, words: Str) -> Bool {
+  is_refusal(reply, 409, "too_late") and reply.text_at("message") == words
+}
+
+test "once a week has flown, each route refuses it in its own words" {
+  with_server(() => {
+    kites = new_hangar("kites")
+    (ann, id) = (kites.intern, kites.order("drag"))
+    wait_until("2027-03-05T16:00:10")
+    expect is_too_late(
+      buy(ann, kites.trainer, "drag"),
+      "the result wouldn't be back before the flight",
+    )
+    expect is_refusal(buy(ann, "nothing", "drag"), 404, "not_found")
+    expect is_too_late(ann.delete("{this_week}/entry"), "that week's entries have closed")
+
+    // These look at the week before the wing.
+    for wing_id in [kites.trainer, "nothing"] {
+      expect is_too_late(correct(ann, id, wing_id, "load"), "that week's tests have closed")
+      expect is_too_late(enter(ann, wing_id), "that week's entries have closed")
+      expect is_too_late(practice_with(ann, [wing_id]), "that week's practice has closed")
+      expect is_too_late(get_trial(ann, wing_id, 1), "that week's practice has closed")
+    }
   })
 }
 
@@ -120,6 +147,32 @@ test "the standings rank each Friday, and the league adds them up" {
     expect ann.get("{this_week}/standings").body == first.body
     expect ann.get("/league").json_at("teams")
       == `[{"place":1,"team":"bo","points":2000,"flights":2},{"place":2,"team":"ann","points":1000,"flights":2}]`
+  })
+}
+
+data Placing is json.Json { team: Text, place: Int, points: Int }
+
+test "a tie is listed by name, a deleted wing still flies, and a withdrawn one doesn't" {
+  with_moderate_weather(() => {
+    _ = team_flying("Owls", trainer())
+    kites = new_hangar("Kites")
+    expect enter(kites.intern, kites.trainer).status() == 200
+    expect kites.intern.delete("/wings/{kites.trainer}").status() == 204
+    _ = team_flying("Larks", hourglass())
+    wrens = team_flying("Wrens", trainer())
+    expect wrens.delete("{this_week}/entry").status() == 204
+    expect wrens.delete("{this_week}/entry").status() == 404
+
+    wait_until("2027-03-05T16:00:10")
+    for (path, list) in [("{this_week}/standings", "standings"), ("/league", "teams")] {
+      rows = json.decode<List<Placing>>(wrens.get(path).json_at(list))
+      expect rows.map(row => (row.team, row.place, row.points))
+        == [("Kites", 1, 1000), ("Owls", 1, 1000), ("Larks", 3, 0)]
+    }
+
+    expect json.decode<Wing>(kites.intern.get("{this_week}/entry").json_at("wing")) == trainer()
+    expect replay(kites.intern, kites.trainer).status() == 404
+    expect kites.intern.get("{next_week}/entry").status() == 404
   })
 }
 

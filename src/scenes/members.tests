@@ -23,6 +23,17 @@ test "an email address is refused as a name, since nobody can confirm it" {
   })
 }
 
+test "logging out ends just that session, and the health check needs none" {
+  with_server(() => {
+    _ = new_team("ann")
+    (first, second) = (log_in("ann"), log_in("ann"))
+    expect first.post("/logout", "").status() == 204
+    expect first.get("/team").status() == 401 and second.get("/team").status() == 200
+    expect anonymous().get("/healthz").status() == 200
+    expect anonymous().get("/league").status() == 401
+  })
+}
+
 test "an old session needs the password to delete the account" {
   with_server(() => {
     ann = sign_up("ann")

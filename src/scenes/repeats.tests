@@ -26,6 +26,34 @@ test "a purchase that's sent again on a later day gets its first receipt" {
   })
 }
 
+test "a refused purchase is tried afresh, and once it's accepted its key is used up" {
+  with_server(() => {
+    kites = new_hangar("kites")
+    (load, _) = (kites.order("load"), kites.order("stall"))
+    keyed = kites.intern.with_header("idempotency-key", "k1")
+    expect is_refusal(buy(keyed, kites.trainer, "drag"), 402, "too_few_credits")
+    expect correct(kites.intern, load, kites.trainer, "drag").status() == 200
+
+    accepted = buy(keyed, kites.trainer, "drag")
+    expect accepted.status() == 201 and accepted.int_at("credits_left") == 1
+    again = buy(keyed, kites.trainer, "drag")
+    expect again.status() == 201 and again.body == accepted.body
+    expect is_refusal(buy(keyed, kites.broad, "drag"), 409, "key_reused")
+    expect kites.kinds() == ["drag", "stall", "drag"] and credits(kites.intern) == 1
+  })
+}
+
+test "teammates who happen to use the same key each buy a test" {
+  with_server(() => {
+    kites = new_hangar("kites")
+    team = [kites.intern, add_teammate(kites.intern, "amy")]
+    receipts = team.map(it => buy(it.with_header("idempotency-key", "k1"), kites.trainer, "stall"))
+    expect receipts.all(receipt => receipt.status() == 201)
+    expect receipts[0].text_at("test.id") != receipts[1].text_at("test.id")
+    expect kites.kinds() == ["stall", "stall"] and credits(kites.intern) == 1
+  })
+}
+
 test "a late repeat of a correction doesn't undo a newer one" {
   with_server(() => {
     kites = new_hangar("kites")
