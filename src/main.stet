@@ -56,13 +56,8 @@ claim never uses tunnel.Account.correct except [bookings.correct]
 claim never uses tunnel.Test.report_at except [bookings.describe]
 claim never uses tunnel.Account.known_at except [practice.briefing_for]
 
+// A new route goes here, where every scene will try it.
 fn add_routes(edit router: http.Router<Text>) {
-  add_league_routes(edit router)
-  practice.add_routes(edit router)
-  replays.add_routes(edit router)
-}
-
-fn add_league_routes(edit router: http.Router<Text>) {
   accounts.add_routes(edit router)
   teams.add_routes(edit router)
   wings.add_routes(edit router)
@@ -70,6 +65,19 @@ fn add_league_routes(edit router: http.Router<Text>) {
   bookings.add_routes(edit router)
   entries.add_routes(edit router)
   standings.add_routes(edit router)
+  router.health("/healthz", () => true)
+}
+
+// The scenes in src/scenes/secrets.tests never try these routes, which have too many inputs for
+// their search. They call the same handlers at shorter paths, which src/main.tests sets up.
+fn add_practice_and_replays(edit router: http.Router<Text>) {
+  practice.add_routes(edit router)
+  replays.add_routes(edit router)
+}
+
+// Friday's job flies each week, another opens any that's missing, and the morning's job makes the
+// tests that are back final.
+fn add_jobs(edit router: http.Router<Text>) {
   router.background(() => {
     jobs.when_due(database, state => state.weeks.times(it => it.closes), friday.close_week)
   })
@@ -78,8 +86,6 @@ fn add_league_routes(edit router: http.Router<Text>) {
   router.background(() => {
     jobs.when_due(database, state => state.accounts.times(it => it.results), bookings.finalize)
   })
-
-  router.health("/healthz", () => true)
 }
 
 fn sign_in(request: http.SignInRequest) -> auth.SignIn<Text> {
@@ -99,22 +105,20 @@ fn main() {
 
   // There's one table of slots, so that a team's turns hold across the cores.
   with saved_state.Store = database.open(store_options), slots.Slots = slots.SlotTable.new() {
-    serve(host, port, add_routes)
+    serve(host, port, add_practice_and_replays)
   }
 }
 
-fn serve(host: Host, port: net.Port, routes: readonly fn(edit http.Router<Text>)) {
+// This is apart from `main` so that a test can pass its own stand-in for
+// `add_practice_and_replays`.
+fn serve(host: Host, port: net.Port, add_other_routes: readonly fn(edit http.Router<Text>)) {
   members.add_admin_from_env("ORGANIZER_NAME", "ORGANIZER_PASSWORD", database, organizer_role)
   database.change(rules.no_caller(), (state, tx) => friday.open_week(edit state, tx.now))
   cores.each(config.core_count(port), _ => {
-    http.serve(
-      host,
-      port,
-      http_config,
-      sign_in,
-      http.coded_errors,
-      routes,
-      store: database.upkeep(),
-    )
+    http.serve(host, port, http_config, sign_in, http.coded_errors, router => {
+      add_routes(edit router)
+      add_other_routes(edit router)
+      add_jobs(edit router)
+    }, store: database.upkeep())
   })
 }

@@ -1,10 +1,7 @@
 // The ways to start the real server on a simulated network, disk and clock, on Monday 2027-03-01
 // just after 09:00 UTC. The scenes that use them are in src/scenes/, with a file for each subject.
-import server/http { Request, SignedIn }
 import server/scenarios
-import server/verbs { Verbs }
 import ./dice { Bias, LoadedDice }
-import ./samples { first_friday, second_friday }
 
 with scenarios
 
@@ -28,33 +25,11 @@ pub fn with_dice(bias: Bias, scene: fn()) {
 pub fn with_moderate_weather(scene: fn()) { with_dice(:moderate, scene) }
 
 // two_worlds tries every combination of words in a route's inputs, and with more than one input
-// that outgrows the test runner. So it gets the same handlers at paths that leave just the wing to
-// guess.
+// that outgrows the test runner. So it gets the handlers of practice and replays at paths that
+// leave just the wing to guess.
 fn add_short_paths(edit router: http.Router<Text>) {
-  add_league_routes(edit router)
-  router.read("GET /first-practice/:id", (caller: SignedIn<Text>, request: Request, id: Str) => {
-    practice.compare_wings(caller, request, first_friday, practice.Lineup { wing_ids: [id] })
-  })
-
-  router.read("GET /second-practice/:id", (caller: SignedIn<Text>, request: Request, id: Str) => {
-    practice.compare_wings(caller, request, second_friday, practice.Lineup { wing_ids: [id] })
-  })
-
-  router.read("GET /first-trial/:id", (caller: SignedIn<Text>, request: Request, id: Str) => {
-    practice.show_trial(caller, request, first_friday, id, 1)
-  })
-
-  router.read("GET /second-trial/:id", (caller: SignedIn<Text>, request: Request, id: Str) => {
-    practice.show_trial(caller, request, second_friday, id, 1)
-  })
-
-  router.read("GET /first-replay/:id", (caller: SignedIn<Text>, request: Request, id: Str) => {
-    replays.show(caller, request, first_friday, id)
-  })
-
-  router.read("GET /second-replay/:id", (caller: SignedIn<Text>, request: Request, id: Str) => {
-    replays.show(caller, request, second_friday, id)
-  })
+  practice.add_short_paths(edit router)
+  replays.add_short_paths(edit router)
 }
 
 fn main_with_short_paths() -> u8 {
@@ -68,4 +43,16 @@ fn main_with_short_paths() -> u8 {
 
 pub fn with_short_paths(scene: fn()) {
   scenarios.run(main_with_short_paths, settings: organizer_settings, scene)
+}
+
+// If this fails for a new route, give that a short path too, and then list it here.
+test "the scenes of secrets skip only the routes that have short paths" {
+  var skipped = List<(Text, Text)>()
+  with_server(() => skipped = scenarios.served_routes())
+  with_short_paths(() => skipped.retain(route => not scenarios.served_routes().has(route)))
+  expect skipped == [
+    ("GET", "/weeks/:friday/practice/:wing_id/:trial"),
+    ("POST", "/weeks/:friday/practice"),
+    ("GET", "/weeks/:friday/replay/:wing_id"),
+  ]
 }

@@ -34,14 +34,14 @@ fn briefing_for(teammate: Teammate, state: State, friday: Date, now: Moment) -> 
   Briefing(friday, current, teammate.account(state, friday), now)
 }
 
-pub type WingIds = List<Text>
+type WingIds = List<Text>
   where 1 <= it.size <= 4 and Set.of(it).size == it.size, "must be one to four different wings"
 
-pub data Lineup is Json { wing_ids: WingIds }
-pub data WingTally is Json { id: Text, name: Text, tally: format.Flat<Tally> }
-pub data PracticeResponse is Json { known: Known, wings: List<WingTally> }
+data Lineup is Json { wing_ids: WingIds }
+data WingTally is Json { id: Text, name: Text, tally: format.Flat<Tally> }
+data PracticeResponse is Json { known: Known, wings: List<WingTally> }
 
-pub fn compare_wings(
+fn compare_wings(
   caller: SignedIn<Text>,
   request: Request,
   friday: Date,
@@ -64,13 +64,13 @@ pub fn compare_wings(
   }
 }
 
-pub data TrialResponse is Json {
+data TrialResponse is Json {
   course: List<Leg>,
   materials: Materials,
   page: format.Flat<logbook.Page>,
 }
 
-pub fn show_trial(
+fn show_trial(
   caller: SignedIn<Text>,
   request: Request,
   friday: Date,

@@ -15,18 +15,13 @@ pub fn add_routes(edit router: http.Router<Text>) {
   router.read("GET /weeks/:friday/replay/:wing_id", show)
 }
 
-pub data ReplayResponse is Json {
+data ReplayResponse is Json {
   page: format.Flat<logbook.Page>,
   standing: Standing,
   gained_s: Causes?,  // A team that didn't enter has nothing to gain on.
 }
 
-pub fn show(
-  caller: SignedIn<Text>,
-  request: Request,
-  friday: Date,
-  wing_id: Str,
-) -> ReplayResponse {
+fn show(caller: SignedIn<Text>, request: Request, friday: Date, wing_id: Str) -> ReplayResponse {
   database.read(request, state => {
     teammate = access.reader_for(state, caller)
     replay = standings.flown_week(state, friday).fly(teammate.wing(state, wing_id))
