@@ -11,6 +11,7 @@ import ./access
 import ./state { database, State }
 import ./tunnel { Kind, Report, Test }
 import ./turns
+import ./weeks
 import ./wing { Wing }
 
 pub fn add_routes(edit router: http.Router<Text>) {
@@ -52,7 +53,7 @@ fn list(caller: SignedIn<Text>, request: Request, friday: Date) -> TestsResponse
   now = turns.settled_now(caller)
   database.read(request, state => {
     teammate = access.reader_for(state, caller)
-    _ = error.found(state.weeks.get(friday))
+    _ = weeks.find(state, friday)
     account = teammate.account(state, friday)
     TestsResponse {
       credits_left: account.left,
@@ -69,7 +70,7 @@ data Receipt is Json { credits_left: Int, test: TestResponse }
 fn buy(caller: SignedIn<Text>, request: Request, friday: Date, order: Order) -> Response {
   database.write(request, caller, (state, tx) => {
     teammate = access.writer_for(state, tx)
-    current = error.found(state.weeks.get(friday))
+    current = weeks.find(state, friday)
     shape = teammate.wing(state, order.wing_id)
     var account = teammate.account(state, friday)
     account.buy(tx.new_id(), order.kind, shape, current, tx.now) catch refusal {
@@ -96,11 +97,7 @@ fn correct(
   turns.in_turn(caller, () => {
     database.write(request, caller, (state, tx) => {
       teammate = access.writer_for(state, tx)
-      current = error.found(state.weeks.get(friday))
-      if not current.is_open(tx.now) {
-        fail error.conflict("that week's tests have closed", code: "too_late")
-      }
-
+      current = weeks.find_open(state, friday, tx.now, "that week's tests have closed")
       var account = teammate.account(state, friday)
       at = error.found(account.tests.find_where(bought => bought.id == id))
       shape = teammate.wing(state, order.wing_id)

@@ -9,7 +9,8 @@ import server/verbs { Verbs }
 import ./access
 import ./logbook
 import ./standings { Standing }
-import ./state { database, State }
+import ./state { database }
+import ./weeks
 import ./wing { Wing }
 
 pub fn add_routes(edit router: http.Router<Text>) {
@@ -18,6 +19,8 @@ pub fn add_routes(edit router: http.Router<Text>) {
   router.write("DELETE /weeks/:friday/entry", withdraw)
   router.read("GET /weeks/:friday/log", show_log)
 }
+
+const closed_refusal: error.Sentence = "that week's entries have closed"
 
 data NewEntry is Json { wing_id: Text }
 data EntryResponse is Json { friday: Date, wing: Wing }
@@ -32,7 +35,7 @@ fn show(caller: SignedIn<Text>, request: Request, friday: Date) -> EntryResponse
 fn enter(caller: SignedIn<Text>, request: Request, friday: Date, new: NewEntry) -> Response {
   database.write(request, caller, (state, tx) => {
     teammate = access.writer_for(state, tx)
-    check_open(state, friday, tx.now)
+    _ = weeks.find_open(state, friday, tx.now, closed_refusal)
     wing = teammate.wing(state, new.wing_id)
     state.entries.put((friday, teammate.team()), Private(teammate.team(), wing))
     http.json_of(200, EntryResponse { friday, wing })
@@ -42,17 +45,11 @@ fn enter(caller: SignedIn<Text>, request: Request, friday: Date, new: NewEntry) 
 fn withdraw(caller: SignedIn<Text>, request: Request, friday: Date) -> Response {
   database.write(request, caller, (state, tx) => {
     teammate = access.writer_for(state, tx)
-    check_open(state, friday, tx.now)
+    _ = weeks.find_open(state, friday, tx.now, closed_refusal)
     _ = teammate.entry(state, friday)
     state.entries.remove((friday, teammate.team()))
     http.empty(204)
   })
-}
-
-fn check_open(state: State, friday: Date, now: Moment) {
-  if not error.found(state.weeks.get(friday)).is_open(now) {
-    fail error.conflict("that week's entries have closed", code: "too_late")
-  }
 }
 
 data LogResponse is Json { page: format.Flat<logbook.Page>, standing: Standing }

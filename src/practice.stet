@@ -14,6 +14,7 @@ import ./tally { Tally }
 import ./trials { Briefing, Trial, TrialNumber }
 import ./turns
 import ./weather { Leg }
+import ./weeks
 import ./wing { Wing }
 
 pub fn add_routes(edit router: http.Router<Text>) {
@@ -26,11 +27,7 @@ pub fn add_routes(edit router: http.Router<Text>) {
 }
 
 fn briefing_for(teammate: Teammate, state: State, friday: Date, now: Moment) -> Briefing {
-  current = error.found(state.weeks.get(friday))
-  if not current.is_open(now) {
-    fail error.conflict("that week's practice has closed", code: "too_late")
-  }
-
+  current = weeks.find_open(state, friday, now, "that week's practice has closed")
   Briefing(friday, current, teammate.account(state, friday), now)
 }
 

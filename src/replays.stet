@@ -10,6 +10,7 @@ import ./logbook
 import ./scoring { Run }
 import ./standings { Standing }
 import ./state { database }
+import ./weeks
 
 pub fn add_routes(edit router: http.Router<Text>) {
   router.read("GET /weeks/:friday/replay/:wing_id", show)
@@ -24,7 +25,7 @@ data ReplayResponse is Json {
 fn show(caller: SignedIn<Text>, request: Request, friday: Date, wing_id: Str) -> ReplayResponse {
   database.read(request, state => {
     teammate = access.reader_for(state, caller)
-    replay = standings.flown_week(state, friday).fly(teammate.wing(state, wing_id))
+    replay = weeks.find_flown(state, friday).fly(teammate.wing(state, wing_id))
     ReplayResponse {
       page: format.Flat(logbook.write_up(replay)),
       standing: standings.had_it_flown(state, friday, teammate.team(), Run(replay)),

@@ -1,5 +1,4 @@
 // The routes for each Friday's standings, and for the league table. Every member may see these.
-import error
 import json { Json }
 import time { Date }
 import server/http { Request, SignedIn }
@@ -7,7 +6,7 @@ import server/verbs { Verbs }
 import ./flight_log { Seconds }
 import ./scoring { Run }
 import ./state { database, State }
-import ./week { Week }
+import ./weeks
 
 pub fn add_routes(edit router: http.Router<Text>) {
   router.read("GET /weeks/:friday/standings", show_week)
@@ -58,22 +57,11 @@ fn rank(state: State, rows: [((Date, Text), Run)]) -> Map<Text, Standing> {
   by_team
 }
 
-pub fn flown_week(state: State, friday: Date) -> Week {
-  claim if succeeds { result.is_closed }
-
-  found = error.found(state.weeks.get(friday))
-  if not found.is_closed {
-    fail error.new(404, "that week hasn't been flown yet", code: "not_flown")
-  }
-
-  found
-}
-
 data WeekStandings is Json { friday: Date, standings: List<Standing> }
 
 fn show_week(_: SignedIn<Text>, request: Request, friday: Date) -> WeekStandings {
   database.read(request, state => {
-    _ = flown_week(state, friday)
+    _ = weeks.find_flown(state, friday)
     standings = of_week(state, friday).values().sorted_by(it => (it.place, it.team[..]))
     WeekStandings { friday, standings }
   })

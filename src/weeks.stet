@@ -1,4 +1,4 @@
-// The routes that announce each week.
+// The routes that announce each week, and how any route finds the week in its path or refuses it.
 import error
 import format
 import json { Json }
@@ -6,13 +6,33 @@ import time { Date }
 import server/http { Request, SignedIn }
 import server/verbs { Verbs }
 import ./materials { Materials }
-import ./state { database }
+import ./state { database, State }
 import ./weather { Leg, Outline }
 import ./week { Week }
 
 pub fn add_routes(edit router: http.Router<Text>) {
   router.read("GET /weeks", list)
   router.read("GET /weeks/:friday", show)
+}
+
+pub fn find(state: State, friday: Date) -> Week { error.found(state.weeks.get(friday)) }
+
+// `refusal` tells the caller what has closed.
+pub fn find_open(state: State, friday: Date, now: Moment, refusal: error.Sentence) -> Week {
+  found = find(state, friday)
+  if not found.is_open(now) { fail error.conflict(refusal, code: "too_late") }
+  found
+}
+
+pub fn find_flown(state: State, friday: Date) -> Week {
+  claim if succeeds { result.is_closed }
+
+  found = find(state, friday)
+  if not found.is_closed {
+    fail error.new(404, "that week hasn't been flown yet", code: "not_flown")
+  }
+
+  found
 }
 
 data Announcement is Json { friday: Date, closes_at: Moment, is_flown: Bool, outline: Outline }
@@ -42,7 +62,7 @@ data WeekResponse is Json {
 }
 
 fn show(_: SignedIn<Text>, request: Request, friday: Date) -> WeekResponse {
-  database.read(request, state => describe(friday, error.found(state.weeks.get(friday))))
+  database.read(request, state => describe(friday, find(state, friday)))
 }
 
 fn describe(friday: Date, found: Week) -> WeekResponse {
