@@ -63,7 +63,7 @@ pub fn Account.new() -> Account {
   Account { granted: weekly_credits, left: weekly_credits, tests: [] }
 }
 
-pub type Refusal = too_late | too_few_credits
+pub type PurchaseRefusal = too_late | too_few_credits
 
 pub fn Account.buy(edit self, id: Str, kind: Kind, shape: Wing, current: Week, now: Moment) {
   claim if fails { identical(self, old self) }
@@ -80,26 +80,18 @@ pub fn Account.buy(edit self, id: Str, kind: Kind, shape: Wing, current: Week, n
   // Nobody pays for a result that comes too late to change their entry.
   claim if succeeds { @tests[@tests.size - 1].ready_at < current.closes_at }
 
-  // It's the test that was ordered, of that wing in the materials that it would fly with. The
-  // weather plays no part in it.
+  // It's the test that was ordered.
   claim if succeeds {
     @tests.last() is some(bought)
       and bought.kind == kind
       and bought.shape == shape
       and bought.ready_at == calendar.next_morning(now)
-      and match kind {
-        :drag => bought.report is :drag(report)
-          and report == reports.drag_report(Glider(shape, current.hidden().batch))
-        :stall => bought.report is :stall(report)
-          and report == reports.stall_report(Glider(shape, current.hidden().batch))
-        :load => bought.report is :load(report)
-          and report == reports.load_report(Glider(shape, current.hidden().batch))
-      }
+      and is_true_report(bought.report, kind, shape, current)
   }
 
   ready_at = calendar.next_morning(now)
-  if not current.is_open(now) or ready_at >= current.closes_at { fail Refusal.too_late }
-  if kind.price > @left { fail Refusal.too_few_credits }
+  if not current.is_open(now) or ready_at >= current.closes_at { fail PurchaseRefusal.too_late }
+  if kind.price > @left { fail PurchaseRefusal.too_few_credits }
 
   report = run_test(kind, shape, current)
   @left -= kind.price
@@ -127,14 +119,9 @@ pub fn Account.correct(edit self, at: Int, kind: Kind, shape: Wing, current: Wee
   claim @tests[at].id == was.id and @tests[at].ready_at == was.ready_at
   claim if succeeds { @tests[at].kind == kind and @tests[at].shape == shape }
   claim if succeeds and not is_same {
-    @tests[at].price == kind.price and @left == old @left + was.price - kind.price and match kind {
-      :drag => @tests[at].report is :drag(report)
-        and report == reports.drag_report(Glider(shape, current.hidden().batch))
-      :stall => @tests[at].report is :stall(report)
-        and report == reports.stall_report(Glider(shape, current.hidden().batch))
-      :load => @tests[at].report is :load(report)
-        and report == reports.load_report(Glider(shape, current.hidden().batch))
-    }
+    @tests[at].price == kind.price
+      and @left == old @left + was.price - kind.price
+      and is_true_report(@tests[at].report, kind, shape, current)
   }
 
   mistaken = @tests[at]
@@ -151,22 +138,8 @@ pub fn Account.correct(edit self, at: Int, kind: Kind, shape: Wing, current: Wee
   @tests[at] = Test { ..mistaken, kind, price: kind.price, shape, report }
 }
 
-// When `finalize` next has something to do.
-pub fn Account.next_due(self) -> Moment? {
-  @tests.filter(bought => not bought.is_final).map(bought => bought.ready_at).min()
-}
-
-// Makes the tests that are back final.
-pub fn Account.finalize(edit self, now: Moment) {
-  claim @only_finalizes(old self, now)
-  claim every bought in @tests { bought.is_final or now < bought.ready_at }
-
-  for edit bought in @tests {
-    if now >= bought.ready_at { bought.is_final = true }
-  }
-}
-
-// Buying a test and correcting it leaves the account that the right order would have.
+// Buying a test and correcting it leaves the account that the right order would have. Nothing
+// calls this: it's here for its claim, which is proved for every input.
 pub fn is_as_if_ordered(
   account: Account,
   id: Str,
@@ -192,6 +165,32 @@ fn run_test(kind: Kind, shape: Wing, current: Week) -> Report {
     :drag => :drag(reports.drag_report(model))
     :stall => :stall(reports.stall_report(model))
     :load => :load(reports.load_report(model))
+  }
+}
+
+// It's that kind of report, on that wing in the materials that it would fly with, and the weather
+// plays no part in it. The claims check `run_test` against this, so keep the two apart.
+spec fn is_true_report(report: Report, kind: Kind, shape: Wing, current: Week) -> Bool {
+  model = Glider(shape, current.hidden().batch)
+  match kind {
+    :drag => report is :drag(figures) and figures == reports.drag_report(model)
+    :stall => report is :stall(figures) and figures == reports.stall_report(model)
+    :load => report is :load(figures) and figures == reports.load_report(model)
+  }
+}
+
+// When `finalize` next has something to do.
+pub fn Account.next_due(self) -> Moment? {
+  @tests.filter(bought => not bought.is_final).map(bought => bought.ready_at).min()
+}
+
+// Makes the tests that are back final.
+pub fn Account.finalize(edit self, now: Moment) {
+  claim @only_finalizes(old self, now)
+  claim every bought in @tests { bought.is_final or now < bought.ready_at }
+
+  for edit bought in @tests {
+    if now >= bought.ready_at { bought.is_final = true }
   }
 }
 
