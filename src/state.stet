@@ -130,7 +130,7 @@ pub State is saved_state.Stored {
         and old_stored.read(reader) is some(earlier)
         and new_row is some(new_stored)
         and new_stored.read(reader) is some(later)
-        and later.only_finalizes(earlier, tx.now)
+        and earlier.may_finalize_to(later, tx.now)
       (before.is_change_by(team, tx) or only_finalizes) and belongs_to(new_row, team)
     })
 
@@ -145,7 +145,7 @@ pub State is saved_state.Stored {
         Account()
       }
 
-      new_row is some(row) and row.read(reader) is some(later) and later.follows(earlier, tx.now)
+      new_row is some(row) and row.read(reader) is some(later) and earlier.may_become(later, tx.now)
     })
 
     kept_tests_stay =

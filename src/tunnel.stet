@@ -39,11 +39,15 @@ pub type Test {
 
 pub Test is store.Row
 
+// The claims in this file spell these two out, so that a slip here can't change them too.
+fn Test.is_back(self, now: Moment) -> Bool { now >= @ready_at }
+fn Test.can_be_corrected(self, now: Moment) -> Bool { not @is_back(now) and not @is_final }
+
 pub fn Test.report_at(self, now: Moment) -> Report? {
   claim (result is none) == (now < @ready_at)
   claim if result is some(shown) { shown == @report }
 
-  if now >= @ready_at { @report } else { none }
+  if @is_back(now) { @report } else { none }
 }
 
 // `granted` is saved so that a change to `weekly_credits` leaves earlier weeks as they were.
@@ -131,7 +135,7 @@ pub fn Account.correct(edit self, at: Int, kind: Kind, shape: Wing, current: Wee
   if difference > @left { fail CorrectionRefusal.too_few_credits }
 
   // The team may have read this result, and would see the new one at once, without paying for both.
-  if now >= mistaken.ready_at or mistaken.is_final { fail CorrectionRefusal.already_back }
+  if not mistaken.can_be_corrected(now) { fail CorrectionRefusal.already_back }
 
   report = run_test(kind, shape, current)
   @left -= difference
@@ -186,11 +190,11 @@ pub fn Account.next_due(self) -> Moment? {
 
 // Makes the tests that are back final.
 pub fn Account.finalize(edit self, now: Moment) {
-  claim @only_finalizes(old self, now)
+  claim (old self).may_finalize_to(self, now)
   claim every bought in @tests { bought.is_final or now < bought.ready_at }
 
   for edit bought in @tests {
-    if now >= bought.ready_at { bought.is_final = true }
+    if bought.is_back(now) { bought.is_final = true }
   }
 }
 
@@ -205,7 +209,7 @@ pub fn Account.known_at(self, current: Week, now: Moment) -> Known {
   batch = current.measure()
   var known = Known {}
   for bought in @tests {
-    if now < bought.ready_at { continue }
+    if not bought.is_back(now) { continue }
     match bought.kind {
       :drag => known.skin_drag_percent = batch.skin_drag_percent
       :load => known.spar_strength_percent = batch.spar_strength_percent
@@ -227,30 +231,36 @@ spec fn if_tested<T: Exact>(account: Account, kind: Kind, now: Moment, figure: T
   if account.has_result(kind, now) { figure } else { none }
 }
 
-// Whether this is `earlier` with some more tests bought, some corrected that aren't back yet, or
-// some made final that are.
-pub fn Account.follows(self, earlier: Account, now: Moment) -> Bool {
-  @granted == earlier.granted
-    and @tests.size >= earlier.tests.size
-    and every i in 0..earlier.tests.size { earlier.tests[i].may_become(@tests[i], now) }
+// The rest is for the store's rules, which ask an account how it may change.
+
+// More tests may be bought, some corrected that aren't back yet, and some made final that are.
+pub fn Account.may_become(self, later: Account, now: Moment) -> Bool {
+  later.granted == @granted
+    and later.tests.size >= @tests.size
+    and every i in 0..@tests.size { @tests[i].may_become(later.tests[i], now) }
 }
 
-// Whether this is `earlier` with no change, except that some tests that are back were made final.
-pub fn Account.only_finalizes(self, earlier: Account, now: Moment) -> Bool {
-  @granted == earlier.granted
-    and @left == earlier.left
-    and @tests.size == earlier.tests.size
-    and every i in 0..@tests.size { @tests[i].only_finalizes(earlier.tests[i], now) }
+// Tests that are back may be made final, and nothing else may change.
+pub fn Account.may_finalize_to(self, later: Account, now: Moment) -> Bool {
+  later.granted == @granted
+    and later.left == @left
+    and later.tests.size == @tests.size
+    and every i in 0..@tests.size { @tests[i].may_finalize_to(later.tests[i], now) }
 }
 
 fn Test.may_become(self, later: Test, now: Moment) -> Bool {
   // A test that's final never changes, whatever the time.
   claim if result and @is_final { later == self }
 
-  later.only_finalizes(self, now)
-    or (now < @ready_at and not @is_final and later.id == @id and later.ready_at == @ready_at)
+  // All that can happen to one that's back is to be made final.
+  claim if result and now >= @ready_at { later == self or later == Test { ..self, is_final: true } }
+
+  @may_finalize_to(later, now)
+    or (@can_be_corrected(now) and later.id == @id and later.ready_at == @ready_at)
 }
 
-fn Test.only_finalizes(self, earlier: Test, now: Moment) -> Bool {
-  self == earlier or (now >= earlier.ready_at and self == Test { ..earlier, is_final: true })
+fn Test.may_finalize_to(self, later: Test, now: Moment) -> Bool {
+  claim if result and now < @ready_at { later == self }
+
+  later == self or (@is_back(now) and later == Test { ..self, is_final: true })
 }
