@@ -52,7 +52,8 @@ pub type State {
 
   pub weeks: store.Table<Date, Week, store.InMemory, WeekIndexes> = store.Table(),
 
-  // By team and id. A `Private` row's owner is its team, and only access.stet can look inside it.
+  // By team and id. A `Private` row's owner is its team. Routes and jobs look inside one only
+  // through access.stet. The rules below and `AccountIndexes` look inside for themselves.
   pub wings: store.Table<(Text, Text), Private<Wing>> = store.Table(),
 
   // By Friday and team.
@@ -90,109 +91,138 @@ pub State is saved_state.Stored {
   // saved.
   fn rules(before: State, after: State, edit tx: Tx) {
     // A new table won't compile until it's listed here.
-    State { teams, seats, weeks, wings, accounts, entries, flights, runs } = after
+    State { teams: _, seats: _, weeks: _, wings: _, accounts: _, entries: _, flights: _, runs: _ } =
+      after
 
-    by_organizer = teams.all_changes(before.teams, (_, _, _) => tx.role >= organizer_role)
-    kept_by_organizer = tx.keeps_rule("only an organizer changes the teams", by_organizer)
+    kept_by_organizer =
+      tx.keeps_rule("only an organizer changes the teams", by_organizer(before, after, tx))
     proved require kept_by_organizer
 
-    seated_by_organizer = seats.all_changes(before.seats, (member, _, team) => {
-      tx.role >= organizer_role or (member == tx.user_id and team is none)
-    })
-
-    kept_seated_by_organizer =
-      tx.keeps_rule("only an organizer puts someone on a team", seated_by_organizer)
+    kept_seated_by_organizer = tx.keeps_rule(
+      "only an organizer puts someone on a team",
+      seated_by_organizer(before, after, tx),
+    )
     proved require kept_seated_by_organizer
 
-    own_wings = wings.all_changes(before.wings, ((team, _), _, wing) => {
-      before.is_change_by(team, tx) and belongs_to(wing, team)
-    })
-
-    kept_own_wings = tx.keeps_rule("only a team changes its wings", own_wings)
+    kept_own_wings = tx.keeps_rule("only a team changes its wings", own_wings(before, after, tx))
     proved require kept_own_wings
 
-    weeks_only_close = weeks.all_changes(before.weeks, (_, old_week, new_week) => {
-      new_week is some(later)
-        and if old_week is some(earlier) {
-          earlier.may_become(later, tx.now)
-        } else {
-          not later.is_closed
-        }
-    })
-
-    kept_weeks_only_close =
-      tx.keeps_rule("a week keeps its weather, and closes only at its deadline", weeks_only_close)
+    kept_weeks_only_close = tx.keeps_rule(
+      "a week keeps its weather, and closes only at its deadline",
+      weeks_only_close(before, after, tx),
+    )
     proved require kept_weeks_only_close
 
-    own_accounts = accounts.all_changes(before.accounts, ((_, team), old_row, new_row) => {
-      reader = private_rows.read_as(team)
-      only_finalizes = old_row is some(old_stored)
-        and old_stored.read(reader) is some(earlier)
-        and new_row is some(new_stored)
-        and new_stored.read(reader) is some(later)
-        and earlier.may_finalize_to(later, tx.now)
-      (before.is_change_by(team, tx) or only_finalizes) and belongs_to(new_row, team)
-    })
-
-    kept_own_accounts = tx.keeps_rule("only a team spends its credits", own_accounts)
+    kept_own_accounts =
+      tx.keeps_rule("only a team spends its credits", own_accounts(before, after, tx))
     proved require kept_own_accounts
 
-    tests_stay = accounts.all_changes(before.accounts, ((_, team), old_row, new_row) => {
-      reader = private_rows.read_as(team)
-      earlier = if old_row is some(row) and row.read(reader) is some(found) {
-        found
-      } else {
-        Account()
-      }
-
-      new_row is some(row) and row.read(reader) is some(later) and earlier.may_become(later, tx.now)
-    })
-
-    kept_tests_stay =
-      tx.keeps_rule("a test is never removed, and changes only before it's back", tests_stay)
+    kept_tests_stay = tx.keeps_rule(
+      "a test is never removed, and changes only before it's back",
+      tests_stay(before, after, tx),
+    )
     proved require kept_tests_stay
 
-    own_entries = entries.all_changes(before.entries, ((friday, team), _, entry) => {
-      before.is_change_by(team, tx)
-        and belongs_to(entry, team)
-        and weeks.get(friday) is some(current)
-        and current.is_open(tx.now)
-    })
-
-    kept_own_entries =
-      tx.keeps_rule("only a team changes its entry, and only before the deadline", own_entries)
+    kept_own_entries = tx.keeps_rule(
+      "only a team changes its entry, and only before the deadline",
+      own_entries(before, after, tx),
+    )
     proved require kept_own_entries
 
-    same_air = flights.all_changes(before.flights, ((friday, team), old_row, new_row) => {
-      reader = private_rows.read_as(team)
-      old_row is none
-        and weeks.get(friday) is some(closed)
-        and closed.is_closed
-        and entries.get((friday, team)) is some(entry)
-        and entry.read(reader) is some(shape)
-        and new_row == some(Private(team, closed.fly(shape)))
-    })
-
-    kept_same_air =
-      tx.keeps_rule("a flight is its entry's, through its week's air, and never changes", same_air)
+    kept_same_air = tx.keeps_rule(
+      "a flight is its entry's, through its week's air, and never changes",
+      same_air(before, after),
+    )
     proved require kept_same_air
 
-    true_runs = runs.all_changes(before.runs, ((friday, team), _, run) => {
-      flights.get((friday, team)) is some(row)
-        and row.read(private_rows.read_as(team)) is some(flight)
-        and run == some(Run(flight))
-    })
-
-    kept_true_runs = tx.keeps_rule("the standings have each flight's own times", true_runs)
+    kept_true_runs =
+      tx.keeps_rule("the standings have each flight's own times", true_runs(before, after))
     proved require kept_true_runs
 
     // This one is only checked here, but `friday.fly_entries` is proved to leave none out.
-    all_flown = weeks.all_changes(before.weeks, (friday, _, new_week) => {
-      new_week?.is_closed != some(true) or runs.count_under(friday) == entries.count_under(friday)
-    })
-
-    tx.guard_rule("a week closes only when every entry has flown", all_flown)
+    tx.guard_rule("a week closes only when every entry has flown", all_flown(before, after))
   }
+}
+
+fn by_organizer(before: State, after: State, tx: Tx) -> Bool {
+  after.teams.all_changes(before.teams, (_, _, _) => tx.role >= organizer_role)
+}
+
+// A member who deletes their account gives up their own seat.
+fn seated_by_organizer(before: State, after: State, tx: Tx) -> Bool {
+  after.seats.all_changes(before.seats, (member, _, team) => {
+    tx.role >= organizer_role or (member == tx.user_id and team is none)
+  })
+}
+
+fn own_wings(before: State, after: State, tx: Tx) -> Bool {
+  after.wings.all_changes(before.wings, ((team, _), _, wing) => {
+    before.is_change_by(team, tx) and belongs_to(wing, team)
+  })
+}
+
+fn weeks_only_close(before: State, after: State, tx: Tx) -> Bool {
+  after.weeks.all_changes(before.weeks, (_, old_week, new_week) => {
+    later = new_week else return false
+    if old_week is some(earlier) { earlier.may_become(later, tx.now) } else { not later.is_closed }
+  })
+}
+
+// The morning's job acts for no team, and a rule can't tell it from other code that does. So any
+// change may make tests final once they're back, if it does nothing else to the account.
+fn own_accounts(before: State, after: State, tx: Tx) -> Bool {
+  after.accounts.all_changes(before.accounts, ((_, team), old_row, new_row) => {
+    only_finalizes = contents(old_row, team) is some(earlier)
+      and contents(new_row, team) is some(later)
+      and earlier.may_finalize_to(later, tx.now)
+    (before.is_change_by(team, tx) or only_finalizes) and belongs_to(new_row, team)
+  })
+}
+
+// A team has no row for a week until it buys a test.
+fn tests_stay(before: State, after: State, tx: Tx) -> Bool {
+  after.accounts.all_changes(before.accounts, ((_, team), old_row, new_row) => {
+    earlier = contents(old_row, team) else Account()
+    contents(new_row, team) is some(later) and earlier.may_become(later, tx.now)
+  })
+}
+
+fn own_entries(before: State, after: State, tx: Tx) -> Bool {
+  after.entries.all_changes(before.entries, ((friday, team), _, entry) => {
+    before.is_change_by(team, tx)
+      and belongs_to(entry, team)
+      and after.weeks.get(friday) is some(current)
+      and current.is_open(tx.now)
+  })
+}
+
+fn same_air(before: State, after: State) -> Bool {
+  after.flights.all_changes(before.flights, ((friday, team), old_row, new_row) => {
+    old_row is none
+      and after.weeks.get(friday) is some(closed)
+      and closed.is_closed
+      and contents(after.entries.get((friday, team)), team) is some(shape)
+      and new_row == some(Private(team, closed.fly(shape)))
+  })
+}
+
+fn true_runs(before: State, after: State) -> Bool {
+  after.runs.all_changes(before.runs, ((friday, team), _, run) => {
+    contents(after.flights.get((friday, team)), team) is some(flight) and run == some(Run(flight))
+  })
+}
+
+fn all_flown(before: State, after: State) -> Bool {
+  after.weeks.all_changes(before.weeks, (friday, _, new_week) => {
+    new_week?.is_closed != some(true)
+      or after.runs.count_under(friday) == after.entries.count_under(friday)
+  })
+}
+
+// What's in a team's row, or none if there's no row or it's another team's. It's for the rules
+// alone.
+fn contents<T>(row: Private<T>?, team: Str) -> read T? {
+  if row is some(stored) { stored.read(private_rows.read_as(team)) } else { none }
 }
 
 fn State.is_change_by(self, team: Str, tx: Tx) -> Bool {
