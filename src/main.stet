@@ -56,7 +56,7 @@ claim never uses tunnel.Account.correct except [bookings.correct]
 claim never uses tunnel.Test.report_at except [bookings.describe]
 claim never uses tunnel.Account.known_at except [practice.briefing_for]
 
-// A new route goes here, where every scene will try it.
+// A new route goes here, so that the scenes of secrets try it too.
 fn add_routes(edit router: http.Router<Text>) {
   accounts.add_routes(edit router)
   teams.add_routes(edit router)
